@@ -4,9 +4,15 @@
 pub module
 
 import ./core/declarations
+import ./core/ticks
 
-pub type Ticks = declarations.Ticks
-pub type JobId = declarations.JobId
-pub type Job = declarations.Job
+pub type Ticks = ticks.Ticks
+
+// Declaring a system.
 pub type Declarations = declarations.Declarations
 pub type DeclarationError = declarations.DeclarationError
+pub type Job = declarations.Job
+pub type JobId = declarations.JobId
+pub type Need = declarations.Need
+pub type Resource = declarations.Resource
+pub type ResourceId = declarations.ResourceId

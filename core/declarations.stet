@@ -1,19 +1,33 @@
 // What a firmware author says about a system before it runs, and what follows from that.
 
-// The most that lets a time and a relative deadline be added without overflow.
-pub const max_ticks = (1 << 62) - 1
+import ./ceilings { Ceilings }
+import ./ticks { Ticks }
 
-// A time, or a length of time, in whatever unit the caller likes.
-pub type Ticks = Int where 0 <= it <= max_ticks
-
-// Jobs are numbered from 0, in the order in which they were declared.
+// Jobs and resources are each numbered from 0, in the order in which they were declared.
 pub type JobId = distinct Int
+pub type ResourceId = distinct Int
 
-// The deadline is relative to each release. It's also the job's preemption level, since a job can
-// only preempt one whose relative deadline is longer.
-pub data Job { name: Text, deadline: Ticks, frame_size: Size }
+// The most units of a resource that a job will hold at one time.
+pub data Need { resource: ResourceId, units: Size = 1 }
+
+pub type Resource {
+  pub readonly name: Text,
+  pub readonly units: Size,
+  internal readonly ceilings: Ceilings,
+}
+
+pub type Job {
+  pub readonly name: Text,
+  // This is relative to each release. It's also the job's preemption level, since a job can only
+  // preempt one whose relative deadline is longer.
+  pub readonly deadline: Ticks,
+  pub readonly frame_size: Size,
+  // The units that it may hold of each resource that was declared before it.
+  internal readonly needs: List<Size>,
+}
 
 pub type Declarations {
+  pub readonly resources: List<Resource> = [],
   pub readonly jobs: List<Job> = [],
   // The largest frame for each relative deadline. Jobs that share a deadline can't preempt each
   // other, so only one of them is ever on the stack.
@@ -22,11 +36,18 @@ pub type Declarations {
   pub readonly stack_bound: Size = 0,
 }
 
-pub type DeclarationError = stack_too_large
+pub type DeclarationError =
+  | unknown_resource(ResourceId)
+  | repeated_need(ResourceId)
+  | need_too_large(ResourceId)
+  | stack_too_large
 
 DeclarationError is Shown {
   fn text(self) -> Text {
     match self {
+      :unknown_resource(id) => "resource {id} hasn't been declared"
+      :repeated_need(id) => "the job lists resource {id} twice"
+      :need_too_large(id) => "the job needs more units than resource {id} has"
       :stack_too_large => "the frames add up to more bytes than can be addressed"
     }
   }
@@ -37,16 +58,44 @@ const max_stack_size = 1 << 48
 
 pub fn Declarations.new() -> Declarations { Declarations {} }
 
+// Declares a resource that has some interchangeable units. A mutex has one.
+pub fn Declarations.add_resource(edit self, name: Str, units: Size = 1) -> ResourceId {
+  @resources.push(Resource { name, units, ceilings: Ceilings.new() })
+  ResourceId(@resources.size - 1)
+}
+
 // Declares a job that has to finish within `deadline` ticks of each release, and that uses
 // `frame_size` bytes of the stack from its start to its finish.
-pub fn Declarations.add_job(edit self, name: Str, deadline: Ticks, frame_size: Size) -> JobId
-    fails DeclarationError {
+pub fn Declarations.add_job(
+  edit self,
+  name: Str,
+  deadline: Ticks,
+  frame_size: Size,
+  needs: [Need] = [],
+) -> JobId fails DeclarationError {
+  job = Job { name, deadline, frame_size, needs: units_by_resource(@resources, needs) }
   largest = @largest_frames.get(deadline) else 0
   growth = max(frame_size - largest, 0)
   if growth > max_stack_size - @stack_bound { fail :stack_too_large }
 
   @largest_frames[deadline] = largest + growth
   @stack_bound += growth
-  @jobs.push(Job { name, deadline, frame_size })
+  for index, units in job.needs { @resources[index].ceilings.add_need(units, deadline) }
+  @jobs.push(job)
   JobId(@jobs.size - 1)
 }
+
+fn units_by_resource(resources: [Resource], needs: [Need]) -> List<Size> fails DeclarationError {
+  var units = List<Size>.filled(resources.size, 0), listed = Set<ResourceId>()
+  for need in needs {
+    resource = resources.get(Int(need.resource)) else fail :unknown_resource(need.resource)
+    if not listed.add(need.resource) { fail :repeated_need(need.resource) }
+    if need.units > resource.units { fail :need_too_large(need.resource) }
+    units[Int(need.resource)] = need.units
+  }
+
+  units
+}
+
+// The most units of a resource that the job may hold at one time.
+pub fn Job.need(self, resource: ResourceId) -> Size { @needs.get(Int(resource)) else 0 }

@@ -20,3 +20,30 @@ test "a stack that couldn't be addressed is refused" {
   expect declared.add_job("one more", 20, 1) fails :stack_too_large
   expect declared.jobs.size == 1 and declared.stack_bound == 1 << 48
 }
+
+test "a job's needs set the ceilings of its resources" {
+  var declared = Declarations.new()
+  bus = declared.add_resource("bus")
+  buffers = declared.add_resource("buffers", 3)
+  _ = declared.add_job("log", 90, 8, [Need { resource: buffers, units: 3 }, Need { resource: bus }])
+  _ = declared.add_job("radio", 20, 8, [Need { resource: buffers }])
+  later = declared.add_resource("declared later")
+
+  expect [bus, buffers, later].map(id => declared.jobs[0].need(id)) == [1, 3, 0]
+  expect declared.resources[Int(bus)].ceilings.at(0) == 90
+  expect [2, 0].map(free => declared.resources[Int(buffers)].ceilings.at(free)) == [90, 20]
+}
+
+test "a need that's unclear, or can never be met, is refused and changes nothing" {
+  var declared = Declarations.new()
+  bus = Need { resource: declared.add_resource("bus") }
+  before = copy declared
+  unknown = Need { resource: ResourceId(each(-1, 1)) }
+
+  expect declared.add_job("a", 9, 8, [bus, unknown]) fails :unknown_resource(_)
+  expect declared.add_job("a", 9, 8, [bus, bus]) fails :repeated_need(_)
+  expect declared.add_job("a", 9, 8, [Need { ..bus, units: 2 }]) fails :need_too_large(_)
+  expect declared.add_job("a", 9, (1 << 48) + 1, [bus]) fails :stack_too_large
+  expect declared.jobs.is_empty() and declared.stack_bound == 0
+  expect declared.resources[0].ceilings.at(0) == before.resources[0].ceilings.at(0)
+}
