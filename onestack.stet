@@ -4,6 +4,7 @@
 pub module
 
 import ./core/declarations
+import ./core/kernel
 import ./core/ticks
 
 pub type Ticks = ticks.Ticks
@@ -16,3 +17,8 @@ pub type JobId = declarations.JobId
 pub type Need = declarations.Need
 pub type Resource = declarations.Resource
 pub type ResourceId = declarations.ResourceId
+
+// Running it, one call at a time.
+pub type Kernel = kernel.Kernel
+pub type Refusal = kernel.Refusal
+pub type Run = kernel.Run

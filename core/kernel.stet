@@ -1,0 +1,110 @@
+// The scheduler. It's told what happens, and says which job runs.
+
+import ./declarations { Declarations, JobId }
+import ./queue { Queue, Request }
+import ./stack { Stack }
+import ./ticks { Ticks, max_ticks }
+
+pub type Kernel {
+  pub readonly declared: Declarations,
+  pub readonly now: Ticks = 0,
+  release_count: Int = 0,
+  queue: Queue,
+  stack: Stack,
+}
+
+// What became of one release of a job. All four times are absolute.
+pub data Run { job: JobId, released: Int, started: Ticks, finished: Ticks, deadline: Int }
+
+pub fn Run.response_time(self) -> Int { @finished - @released }
+
+pub fn Run.is_late(self) -> Bool { @finished > @deadline }
+
+// A call that's refused changes nothing.
+pub type Refusal = unknown_job | start_due | idle | clock_overflow
+
+Refusal is Shown {
+  fn text(self) -> Text {
+    match self {
+      :unknown_job => "the job hasn't been declared"
+      :start_due => "a job is due to start, so dispatch has to be called first"
+      :idle => "no job is running"
+      :clock_overflow => "the clock can't count that far"
+    }
+  }
+}
+
+// Makes an idle kernel at time 0, with a stack of exactly `declared.stack_bound` bytes.
+pub fn Kernel.new(take declared: Declarations) -> Kernel {
+  queue = Queue.new(declared.jobs.size)
+  stack = Stack.new(declared.stack_bound, declared.jobs.size)
+  Kernel { declared, queue, stack }
+}
+
+// Asks for the job to be run once, by its deadline from now. It may be released again before then.
+pub fn Kernel.release(edit self, job: JobId) fails Refusal {
+  declaration = @declared.jobs.get(Int(job)) else fail :unknown_job
+  @queue.add(Request { job, deadline: @now + declaration.deadline, order: @release_count })
+  @release_count += 1
+}
+
+// Starts the waiting job with the earliest deadline, if it's due to start. Returns the job that's
+// to run now, whether it's new or not, or none if there's nothing to do. Call this after a finish,
+// or a batch of releases. It takes constant time.
+pub fn Kernel.dispatch(edit self) -> ignorable JobId? {
+  if @due_request() is some(request) {
+    @queue.take_first()
+    @stack.push(request, @now, @declared.jobs[Int(request.job)].frame_size)
+  }
+
+  @running()
+}
+
+// The job on top of the stack.
+pub fn Kernel.running(self) -> JobId? { @stack.top()?.request.job }
+
+// Whether `dispatch` would start a job. Until it has, the clock and the running job can't go on.
+pub fn Kernel.is_start_due(self) -> Bool { @due_request() is not none }
+
+fn Kernel.due_request(self) -> Request? {
+  request = try @queue.first()
+  if @stack.top() is some(top) and top.request.deadline <= request.deadline { return none }
+  request
+}
+
+// Lets time pass, while the running job computes or the processor is idle.
+pub fn Kernel.advance(edit self, ticks: Ticks) fails Refusal {
+  if @is_start_due() { fail :start_due }
+  if ticks > max_ticks - @now { fail :clock_overflow }
+  @now += ticks
+}
+
+// The running job's frame, to read or write in place. As on a real stack, a new frame holds
+// whatever earlier jobs left there.
+pub fn Kernel.frame(self) -> edit [u8] fails Refusal {
+  if @stack.depth == 0 { fail :idle }
+  @stack.top_bytes()
+}
+
+// Ends the running job, and takes its frame off the stack.
+pub fn Kernel.finish(edit self) -> ignorable Run fails Refusal {
+  job = @acting_job()
+  frame = @stack.pop()
+  @queue.settle()
+
+  deadline = frame.request.deadline
+  released = deadline - @declared.jobs[Int(job)].deadline
+  Run { job, released, started: frame.started, finished: @now, deadline }
+}
+
+// The running job, as long as it has the right to go on.
+fn Kernel.acting_job(self) -> JobId fails Refusal {
+  if @is_start_due() { fail :start_due }
+  @running() else fail :idle
+}
+
+// The bytes of the stack that are in use now.
+pub fn Kernel.stack_used(self) -> Size { @stack.used() }
+
+// The most bytes of the stack that have been in use at once.
+pub fn Kernel.deepest_stack(self) -> Size { @stack.deepest }

@@ -1,0 +1,97 @@
+const slow = JobId(0)
+const medium = JobId(1)
+const fast = JobId(2)
+
+fn three_jobs() -> Kernel {
+  var declared = Declarations.new()
+  _ = declared.add_job("slow", 100, 40)
+  _ = declared.add_job("medium", 50, 20)
+  _ = declared.add_job("fast", 10, 4)
+  Kernel.new(declared)
+}
+
+fn Kernel.start(edit self, job: JobId) {
+  @release(job)
+  expect @dispatch() == job
+}
+
+test "the earliest deadline runs first" {
+  var kernel = three_jobs()
+  for job in [medium, slow, fast] { kernel.release(job) }
+  for job in [fast, medium, slow] {
+    expect kernel.dispatch() == job
+    expect kernel.finish().job == job
+  }
+
+  expect kernel.dispatch() is none and kernel.deepest_stack() == 40
+}
+
+test "a short deadline only preempts if it falls strictly earlier" {
+  var kernel = three_jobs()
+  kernel.start(slow)
+  delay = each(89, 90, 91)
+  kernel.advance(delay)
+  kernel.release(fast)
+  expect kernel.dispatch() == if delay == 89 { fast } else { slow }
+}
+
+test "preempted jobs resume in reverse order, with their frames as they left them" {
+  var kernel = three_jobs()
+  for job in [slow, medium, fast] {
+    kernel.start(job)
+    kernel.frame().fill(u8(Int(job) + 1))
+  }
+
+  expect kernel.stack_used() == 64 and kernel.declared.stack_bound == 64
+  for (job, size) in [(fast, 4), (medium, 20), (slow, 40)] {
+    expect kernel.dispatch() == job
+    expect kernel.frame() == List.filled(size, u8(Int(job) + 1))
+    kernel.finish()
+  }
+
+  expect kernel.stack_used() == 0 and kernel.deepest_stack() == 64
+}
+
+test "a job that overruns is run again for each release, and reported as late" {
+  var kernel = three_jobs()
+  kernel.start(fast)
+  kernel.advance(5)
+  for _ in 0..20 { kernel.release(fast) }
+  kernel.advance(5)
+  expect not kernel.finish().is_late()
+
+  for count in 0..20 {
+    expect kernel.dispatch() == fast
+    kernel.advance(6)
+    run = kernel.finish()
+    started = 10 + 6 * count
+    expect run == Run { job: fast, released: 5, started, finished: started + 6, deadline: 15 }
+    expect run.is_late()
+  }
+
+  expect kernel.dispatch() is none and kernel.deepest_stack() == 4
+}
+
+test "nothing goes on while a start is due" {
+  var kernel = three_jobs()
+  kernel.start(slow)
+  kernel.release(fast)
+  expect kernel.advance(1) fails :start_due
+  expect kernel.finish() fails :start_due
+  expect kernel.now == 0 and kernel.running() == slow
+}
+
+test "calls that make no sense are refused" {
+  var kernel = three_jobs()
+  expect kernel.release(JobId(each(-1, 3))) fails :unknown_job
+  expect kernel.finish() fails :idle
+  expect kernel.frame() fails :idle
+}
+
+test "the clock stops at its limit, where jobs still run" {
+  var kernel = three_jobs()
+  kernel.advance(max_ticks)
+  expect kernel.advance(1) fails :clock_overflow
+  kernel.start(slow)
+  expect kernel.finish().deadline == max_ticks + 100
+}

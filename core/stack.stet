@@ -1,0 +1,55 @@
+// The one byte stack, and the frames of the jobs that have started and not finished.
+
+import ./queue { Request }
+import ./ticks { Ticks }
+
+// A frame has the bytes from `base` up to `end`.
+pub data Frame { request: Request, started: Ticks, base: Size, end: Size }
+
+// Both lists keep the size that they're made with, so a push never allocates.
+pub type Stack {
+  bytes: List<u8>,
+  slots: List<Frame>,
+  // The number of frames, which are in the first slots.
+  pub readonly depth: Size = 0,
+  // The most bytes that have been in use at once.
+  pub readonly deepest: Size = 0,
+}
+
+pub fn Stack.new(size: Size, max_depth: Size) -> Stack {
+  unused = Frame { request: Request { job: 0, deadline: 0, order: 0 }, started: 0, base: 0, end: 0 }
+  Stack { bytes: List.filled(size, u8(0)), slots: List.filled(max_depth, unused) }
+}
+
+// The frames, from the oldest to the newest.
+pub fn Stack.frames(self) -> [Frame] { @slots[..@depth] }
+
+pub fn Stack.top(self) -> Frame? { try @frames().last() }
+
+// The number of bytes that are in use.
+pub fn Stack.used(self) -> Size { @top()?.end else 0 }
+
+// The bytes of the top frame, which are the only ones that can be reached.
+pub fn Stack.top_bytes(self) -> edit [u8] {
+  require @depth > 0
+
+  frame = @slots[@depth - 1]
+  @bytes[frame.base..frame.end]
+}
+
+// The new frame's bytes aren't cleared, since that would take time that grows with its size.
+pub fn Stack.push(edit self, request: Request, started: Ticks, size: Size) {
+  require @depth < @slots.size, size <= @bytes.size - @used()
+
+  base = @used()
+  @slots[@depth] = Frame { request, started, base, end: base + size }
+  @depth += 1
+  @deepest = max(@deepest, base + size)
+}
+
+pub fn Stack.pop(edit self) -> Frame {
+  require @depth > 0
+
+  @depth -= 1
+  @slots[@depth]
+}
