@@ -1,6 +1,7 @@
 // The scheduler. It's told what happens, and says which job runs.
 
-import ./declarations { Declarations, JobId }
+import ./declarations { Declarations, JobId, ResourceId }
+import ./locks { Locks }
 import ./queue { Queue, Request }
 import ./stack { Stack }
 import ./ticks { Ticks, max_ticks }
@@ -11,6 +12,7 @@ pub type Kernel {
   release_count: Int = 0,
   queue: Queue,
   stack: Stack,
+  locks: Locks,
 }
 
 // What became of one release of a job. All four times are absolute.
@@ -21,14 +23,26 @@ pub fn Run.response_time(self) -> Int { @finished - @released }
 pub fn Run.is_late(self) -> Bool { @finished > @deadline }
 
 // A call that's refused changes nothing.
-pub type Refusal = unknown_job | start_due | idle | clock_overflow
+pub type Refusal =
+  | unknown_job
+  | unknown_resource
+  | start_due
+  | idle
+  | beyond_need
+  | nothing_locked
+  | still_locked
+  | clock_overflow
 
 Refusal is Shown {
   fn text(self) -> Text {
     match self {
       :unknown_job => "the job hasn't been declared"
+      :unknown_resource => "the resource hasn't been declared"
       :start_due => "a job is due to start, so dispatch has to be called first"
       :idle => "no job is running"
+      :beyond_need => "the job would hold more units than it declared"
+      :nothing_locked => "the job has nothing to unlock"
+      :still_locked => "the job can't finish while it holds a resource"
       :clock_overflow => "the clock can't count that far"
     }
   }
@@ -38,7 +52,8 @@ Refusal is Shown {
 pub fn Kernel.new(take declared: Declarations) -> Kernel {
   queue = Queue.new(declared.jobs.size)
   stack = Stack.new(declared.stack_bound, declared.jobs.size)
-  Kernel { declared, queue, stack }
+  locks = Locks.new(declared)
+  Kernel { declared, queue, stack, locks }
 }
 
 // Asks for the job to be run once, by its deadline from now. It may be released again before then.
@@ -48,9 +63,10 @@ pub fn Kernel.release(edit self, job: JobId) fails Refusal {
   @release_count += 1
 }
 
-// Starts the waiting job with the earliest deadline, if it's due to start. Returns the job that's
-// to run now, whether it's new or not, or none if there's nothing to do. Call this after a finish,
-// or a batch of releases. It takes constant time.
+// Starts the waiting job with the earliest deadline, if that's earlier than the running job's and
+// it passes the ceiling test. Returns the job that's to run now, whether it's new or not, or none
+// if there's nothing to do. Call this after an unlock, a finish or a batch of releases. It takes
+// constant time.
 pub fn Kernel.dispatch(edit self) -> ignorable JobId? {
   if @due_request() is some(request) {
     @queue.take_first()
@@ -66,10 +82,11 @@ pub fn Kernel.running(self) -> JobId? { @stack.top()?.request.job }
 // Whether `dispatch` would start a job. Until it has, the clock and the running job can't go on.
 pub fn Kernel.is_start_due(self) -> Bool { @due_request() is not none }
 
+// Only the first request is tried. To let a later one pass it would add to its blocking time.
 fn Kernel.due_request(self) -> Request? {
   request = try @queue.first()
   if @stack.top() is some(top) and top.request.deadline <= request.deadline { return none }
-  request
+  if @declared.jobs[Int(request.job)].deadline < @locks.ceiling() { request } else { none }
 }
 
 // Lets time pass, while the running job computes or the processor is idle.
@@ -86,9 +103,26 @@ pub fn Kernel.frame(self) -> edit [u8] fails Refusal {
   @stack.top_bytes()
 }
 
+// Gives the running job some units of a resource. It never has to wait for them, as long as it
+// stays within the need that it declared.
+pub fn Kernel.lock(edit self, resource: ResourceId, units: Size = 1) fails Refusal {
+  job = @acting_job()
+  if not 0 <= Int(resource) < @declared.resources.size { fail :unknown_resource }
+  need = @declared.jobs[Int(job)].need(resource)
+  if units > need - @locks.held(job, resource) { fail :beyond_need }
+  @locks.acquire(@declared, job, resource, units)
+}
+
+// Undoes the running job's latest lock that's still in force.
+pub fn Kernel.unlock(edit self) fails Refusal {
+  if @locks.last_holder() != @acting_job() { fail :nothing_locked }
+  @locks.give_back()
+}
+
 // Ends the running job, and takes its frame off the stack.
 pub fn Kernel.finish(edit self) -> ignorable Run fails Refusal {
   job = @acting_job()
+  if @locks.last_holder() == job { fail :still_locked }
   frame = @stack.pop()
   @queue.settle()
 
@@ -108,3 +142,10 @@ pub fn Kernel.stack_used(self) -> Size { @stack.used() }
 
 // The most bytes of the stack that have been in use at once.
 pub fn Kernel.deepest_stack(self) -> Size { @stack.deepest }
+
+// The units of a resource that no job holds.
+pub fn Kernel.free_units(self, resource: ResourceId) -> Size {
+  require 0 <= Int(resource) < @declared.resources.size
+
+  @locks.free(resource)
+}

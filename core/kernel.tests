@@ -1,12 +1,21 @@
+import ./declarations { Need }
+
 const slow = JobId(0)
 const medium = JobId(1)
 const fast = JobId(2)
+const bus = ResourceId(0)
+const buffers = ResourceId(1)
 
 fn three_jobs() -> Kernel {
   var declared = Declarations.new()
-  _ = declared.add_job("slow", 100, 40)
-  _ = declared.add_job("medium", 50, 20)
-  _ = declared.add_job("fast", 10, 4)
+  _ = declared.add_resource("bus")
+  _ = declared.add_resource("buffers", 3)
+  _ = declared.add_job("slow", 100, 40, [
+    Need { resource: bus },
+    Need { resource: buffers, units: 3 },
+  ])
+  _ = declared.add_job("medium", 50, 20, [Need { resource: buffers, units: 2 }])
+  _ = declared.add_job("fast", 10, 4, [Need { resource: bus }])
   Kernel.new(declared)
 }
 
@@ -77,6 +86,8 @@ test "nothing goes on while a start is due" {
   kernel.start(slow)
   kernel.release(fast)
   expect kernel.advance(1) fails :start_due
+  expect kernel.lock(bus) fails :start_due
+  expect kernel.unlock() fails :start_due
   expect kernel.finish() fails :start_due
   expect kernel.now == 0 and kernel.running() == slow
 }
@@ -84,6 +95,8 @@ test "nothing goes on while a start is due" {
 test "calls that make no sense are refused" {
   var kernel = three_jobs()
   expect kernel.release(JobId(each(-1, 3))) fails :unknown_job
+  expect kernel.lock(bus) fails :idle
+  expect kernel.unlock() fails :idle
   expect kernel.finish() fails :idle
   expect kernel.frame() fails :idle
 }
@@ -94,4 +107,58 @@ test "the clock stops at its limit, where jobs still run" {
   expect kernel.advance(1) fails :clock_overflow
   kernel.start(slow)
   expect kernel.finish().deadline == max_ticks + 100
+}
+
+test "a start is delayed until the job's needs can be met" {
+  var kernel = three_jobs()
+  kernel.start(slow)
+  kernel.lock(buffers)
+  kernel.lock(buffers)
+  kernel.release(medium)
+  expect kernel.dispatch() == slow
+
+  kernel.unlock()
+  expect kernel.dispatch() == medium
+  kernel.lock(buffers, 2)
+  expect kernel.free_units(buffers) == 0
+}
+
+test "a job above the ceiling preempts a critical section" {
+  var kernel = three_jobs()
+  kernel.start(slow)
+  kernel.lock(buffers, 3)
+  kernel.start(fast)
+  kernel.lock(bus)
+}
+
+test "a job can't slip in ahead of an earlier deadline that's held back" {
+  var kernel = three_jobs()
+  kernel.start(slow)
+  kernel.lock(buffers, 3)
+  kernel.release(medium)
+  kernel.advance(45)
+  kernel.release(fast)  // This would pass the ceiling test, but its deadline is 55, and not 50.
+  expect kernel.dispatch() == slow
+}
+
+test "a job can't take more than it declared, even a unit at a time" {
+  var kernel = three_jobs()
+  kernel.start(medium)
+  expect kernel.lock(ResourceId(each(-1, 2))) fails :unknown_resource
+  expect kernel.lock(bus) fails :beyond_need
+  expect kernel.lock(buffers, 3) fails :beyond_need
+  kernel.lock(buffers)
+  kernel.lock(buffers)
+  expect kernel.lock(buffers) fails :beyond_need
+  expect kernel.free_units(buffers) == 1
+}
+
+test "a job has to give back its own locks, and can't give back another's" {
+  var kernel = three_jobs()
+  kernel.start(slow)
+  kernel.lock(buffers)
+  expect kernel.finish() fails :still_locked
+  kernel.start(medium)
+  expect kernel.unlock() fails :nothing_locked
+  expect kernel.finish().job == medium and kernel.free_units(buffers) == 2
 }
