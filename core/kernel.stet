@@ -15,8 +15,16 @@ pub type Kernel {
   locks: Locks,
 }
 
-// What became of one release of a job. All four times are absolute.
-pub data Run { job: JobId, released: Int, started: Ticks, finished: Ticks, deadline: Int }
+// What became of one release of a job. Its first four times are readings of the clock.
+pub data Run {
+  job: JobId,
+  released: Int,
+  started: Ticks,
+  finished: Ticks,
+  deadline: Int,
+  // How long it waited while a job with a later deadline ran.
+  blocked: Int,
+}
 
 pub fn Run.response_time(self) -> Int { @finished - @released }
 
@@ -59,8 +67,18 @@ pub fn Kernel.new(take declared: Declarations) -> Kernel {
 // Asks for the job to be run once, by its deadline from now. It may be released again before then.
 pub fn Kernel.release(edit self, job: JobId) fails Refusal {
   declaration = @declared.jobs.get(Int(job)) else fail :unknown_job
-  @queue.add(Request { job, deadline: @now + declaration.deadline, order: @release_count })
+  deadline = @now + declaration.deadline
+  @queue.add(Request { job, deadline, order: @release_count, blocker_ran: @blocker_ran(deadline) })
   @release_count += 1
+}
+
+// Only one job can block a release: the highest on the stack with a later deadline. It can't finish
+// first, so it's on top when the release starts, and all that it has run in between is blocking
+// time. That saves `advance` from visiting the jobs that wait.
+fn Kernel.blocker_ran(self, deadline: Int) -> Ticks {
+  frames = @stack.frames()
+  later = frames.partition_point(frame => frame.request.deadline > deadline)
+  if later > 0 { frames[later - 1].ran } else { 0 }
 }
 
 // Starts the waiting job with the earliest deadline, if that's earlier than the running job's and
@@ -70,7 +88,8 @@ pub fn Kernel.release(edit self, job: JobId) fails Refusal {
 pub fn Kernel.dispatch(edit self) -> ignorable JobId? {
   if @due_request() is some(request) {
     @queue.take_first()
-    @stack.push(request, @now, @declared.jobs[Int(request.job)].frame_size)
+    blocked = (@stack.top()?.ran else 0) - request.blocker_ran
+    @stack.push(request, @now, blocked, @declared.jobs[Int(request.job)].frame_size)
   }
 
   @running()
@@ -94,6 +113,7 @@ pub fn Kernel.advance(edit self, ticks: Ticks) fails Refusal {
   if @is_start_due() { fail :start_due }
   if ticks > max_ticks - @now { fail :clock_overflow }
   @now += ticks
+  @stack.run_for(ticks)
 }
 
 // The running job's frame, to read or write in place. As on a real stack, a new frame holds
@@ -128,7 +148,7 @@ pub fn Kernel.finish(edit self) -> ignorable Run fails Refusal {
 
   deadline = frame.request.deadline
   released = deadline - @declared.jobs[Int(job)].deadline
-  Run { job, released, started: frame.started, finished: @now, deadline }
+  Run { job, released, started: frame.started, finished: @now, deadline, blocked: frame.blocked }
 }
 
 // The running job, as long as it has the right to go on.

@@ -74,7 +74,8 @@ test "a job that overruns is run again for each release, and reported as late" {
     kernel.advance(6)
     run = kernel.finish()
     started = 10 + 6 * count
-    expect run == Run { job: fast, released: 5, started, finished: started + 6, deadline: 15 }
+    finished = started + 6
+    expect run == Run { job: fast, released: 5, started, finished, deadline: 15, blocked: 0 }
     expect run.is_late()
   }
 
@@ -161,4 +162,33 @@ test "a job has to give back its own locks, and can't give back another's" {
   kernel.start(medium)
   expect kernel.unlock() fails :nothing_locked
   expect kernel.finish().job == medium and kernel.free_units(buffers) == 2
+}
+
+test "blocking counts the time that a later deadline runs, and no other waiting" {
+  var kernel = three_jobs()
+  kernel.start(slow)
+  kernel.lock(buffers, 3)
+  kernel.advance(2)
+  kernel.start(fast)
+  kernel.release(medium)
+  kernel.advance(4)  // This isn't blocking, since fast's deadline is earlier.
+  expect kernel.finish().blocked == 0
+
+  expect kernel.dispatch() == slow
+  kernel.advance(7)
+  kernel.unlock()
+  expect kernel.dispatch() == medium
+  run = kernel.finish()
+  expect run.blocked == 7 and run.response_time() == 11
+}
+
+test "a job that needs nothing that's held can still be blocked" {
+  var kernel = three_jobs()
+  kernel.start(slow)
+  kernel.lock(bus)
+  kernel.release(medium)
+  expect kernel.dispatch() == slow
+  kernel.advance(3)
+  kernel.unlock()
+  expect kernel.dispatch() == medium and kernel.finish().blocked == 3
 }

@@ -1,9 +1,11 @@
 // The releases that haven't started yet, earliest deadline first.
 
 import ./declarations { JobId }
+import ./ticks { Ticks }
 
 // One release of a job. Its deadline is absolute, and `order` counts the releases before it.
-pub data Request { job: JobId, deadline: Int, order: Int }
+// `blocker_ran` is how long the one job that could block it had run when it was released.
+pub data Request { job: JobId, deadline: Int, order: Int, blocker_ran: Ticks = 0 }
 
 // Removing a heap's first item takes logarithmic time, which a start can't afford. So `take_first`
 // only marks that item as gone, and the next `add` or `settle` does the work. The kernel loses

@@ -3,8 +3,15 @@
 import ./queue { Request }
 import ./ticks { Ticks }
 
-// A frame has the bytes from `base` up to `end`.
-pub data Frame { request: Request, started: Ticks, base: Size, end: Size }
+// A frame has the bytes from `base` up to `end`. `ran` is the time that it has spent on top.
+pub data Frame {
+  request: Request,
+  started: Ticks,
+  blocked: Int = 0,
+  ran: Ticks = 0,
+  base: Size,
+  end: Size,
+}
 
 // Both lists keep the size that they're made with, so a push never allocates.
 pub type Stack {
@@ -38,13 +45,18 @@ pub fn Stack.top_bytes(self) -> edit [u8] {
 }
 
 // The new frame's bytes aren't cleared, since that would take time that grows with its size.
-pub fn Stack.push(edit self, request: Request, started: Ticks, size: Size) {
+pub fn Stack.push(edit self, request: Request, started: Ticks, blocked: Int, size: Size) {
   require @depth < @slots.size, size <= @bytes.size - @used()
 
   base = @used()
-  @slots[@depth] = Frame { request, started, base, end: base + size }
+  @slots[@depth] = Frame { request, started, blocked, base, end: base + size }
   @depth += 1
   @deepest = max(@deepest, base + size)
+}
+
+// Counts some time toward the top frame, if there is one.
+pub fn Stack.run_for(edit self, ticks: Ticks) {
+  if @depth > 0 { @slots[@depth - 1].ran += ticks }
 }
 
 pub fn Stack.pop(edit self) -> Frame {
