@@ -6,6 +6,8 @@ pub module
 import ./core/declarations
 import ./core/kernel
 import ./core/ticks
+import ./simulation/arrivals
+import ./simulation/simulator
 
 pub type Ticks = ticks.Ticks
 
@@ -22,3 +24,9 @@ pub type ResourceId = declarations.ResourceId
 pub type Kernel = kernel.Kernel
 pub type Refusal = kernel.Refusal
 pub type Run = kernel.Run
+
+// Simulating a whole workload.
+pub type Action = simulator.Action
+pub type Arrival = arrivals.Arrival
+pub type Fault = simulator.Fault
+pub type Simulation = simulator.Simulation
