@@ -7,6 +7,7 @@ import ./core/declarations
 import ./core/kernel
 import ./core/ticks
 import ./simulation/arrivals
+import ./simulation/report
 import ./simulation/simulator
 
 pub type Ticks = ticks.Ticks
@@ -29,4 +30,6 @@ pub type Run = kernel.Run
 pub type Action = simulator.Action
 pub type Arrival = arrivals.Arrival
 pub type Fault = simulator.Fault
+pub type JobReport = report.JobReport
+pub type Report = report.Report
 pub type Simulation = simulator.Simulation

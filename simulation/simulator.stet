@@ -4,6 +4,7 @@ import ../core/declarations { Declarations, JobId, ResourceId }
 import ../core/kernel { Kernel, Refusal, Run }
 import ../core/ticks { Ticks }
 import ./arrivals { Arrival, Timetable }
+import ./report { Report }
 
 // What a job does next. Only `compute` takes any time.
 pub type Action = compute(Ticks) | lock(ResourceId, Size) | unlock | finish
@@ -29,16 +30,29 @@ pub type Simulation {
   timetable: Timetable,
   // A job is never on the stack twice, so one for each job is enough.
   progress: List<Progress>,
+  totals: Report,
 }
 
 pub fn Simulation.new(take declared: Declarations, arrivals: [Arrival]) -> Simulation {
   progress = List.filled(declared.jobs.size, Progress {})
-  Simulation { kernel: Kernel.new(declared), timetable: Timetable.new(copy arrivals), progress }
+  totals = Report.new(declared)
+  timetable = Timetable.new(copy arrivals)
+  Simulation { kernel: Kernel.new(declared), timetable, progress, totals }
+}
+
+// Simulates until every release has been run. `body` is asked for each of a job's actions in turn.
+// It's given the job, the number of actions that it has taken in this run, and its frame.
+pub fn Simulation.run(edit self, body: fn(JobId, Int, edit [u8]) -> Action) -> Report fails Fault {
+  while @next_run(body) is not none {}
+  @report()
+}
+
+// The results so far.
+pub fn Simulation.report(self) -> Report {
+  Report { ..@totals, deepest_stack: @kernel.deepest_stack() }
 }
 
 // Simulates until a job finishes, and returns that run, or none once every release has been run.
-// `body` is asked for each of a job's actions in turn. It's given the job, the number of actions
-// that it has taken in this run, and its frame.
 pub fn Simulation.next_run(edit self, body: fn(JobId, Int, edit [u8]) -> Action) -> Run?
     fails Fault {
   loop {
@@ -52,7 +66,10 @@ pub fn Simulation.next_run(edit self, body: fn(JobId, Int, edit [u8]) -> Action)
     }
 
     finished = @continue_job(job, body) catch reason { fail @fault(job, reason) }
-    if finished is not none { return finished }
+    if finished is some(run) {
+      @totals.add(run)
+      return run
+    }
   }
 }
 

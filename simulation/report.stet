@@ -1,0 +1,61 @@
+// The results of a simulation.
+
+import unicode
+import ../core/declarations { Declarations, JobId }
+import ../core/kernel { Run }
+
+pub data JobReport {
+  name: Text,
+  deadline: Int,
+  runs: Int = 0,
+  late_runs: Int = 0,
+  worst_response: Int = 0,
+  worst_blocking: Int = 0,
+  // Many runs can be blocked at once, so this can be far more than the clock can count.
+  total_blocking: i128 = 0,
+}
+
+// The jobs are in the order of their declarations.
+pub data Report { jobs: List<JobReport>, deepest_stack: Size = 0, stack_bound: Size }
+
+internal fn Report.new(declared: Declarations) -> Report {
+  jobs = declared.jobs.map(job => JobReport { name: job.name, deadline: job.deadline })
+  Report { jobs, stack_bound: declared.stack_bound }
+}
+
+internal fn Report.add(edit self, run: Run) {
+  edit job = @jobs[Int(run.job)]
+  job.runs += 1
+  job.late_runs += Int(run.is_late())
+  job.worst_response = max(job.worst_response, run.response_time())
+  job.worst_blocking = max(job.worst_blocking, run.blocked)
+  job.total_blocking += run.blocked
+}
+
+pub fn Report.job(self, job: JobId) -> read JobReport { @jobs[Int(job)] }
+
+const headings: List<Text> = [
+  "job", "deadline", "runs", "late", "worst response", "worst blocking", "total blocking",
+]
+
+Report is Shown {
+  fn text(self) -> Text {
+    rows = [headings] + @jobs.map(job => job.cells())
+    alignments =
+      List<unicode.Align>.filled_by(headings.size, i => if i == 0 { :left } else { :right })
+    unicode.format_table(rows, alignments)
+      + "deepest stack use: {@deepest_stack} bytes, of a bound of {@stack_bound}"
+  }
+}
+
+fn JobReport.cells(self) -> List<Text> {
+  numbers: List<i128> = [
+    @deadline,
+    @runs,
+    @late_runs,
+    @worst_response,
+    @worst_blocking,
+    @total_blocking,
+  ]
+  [@name] + numbers.map(number => "{number}")
+}
