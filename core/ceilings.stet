@@ -12,8 +12,13 @@ pub const no_ceiling = max_ticks + 1
 type Step { units: Size, deadline: Ticks }
 
 // Only the steps at which the ceiling changes are kept, so a mutex has one, however many jobs use
-// it, and a pool of a billion units needs no table of that size. Both fields rise along the list.
+// it, and a pool of a billion units needs no table of that size.
 pub type Ceilings { steps: List<Step> = [] }
+  claim every i in 0..@steps.size {
+    every j in 0..i {
+      @steps[j].units < @steps[i].units and @steps[j].deadline < @steps[i].deadline
+    }
+  }
 
 pub fn Ceilings.new() -> Ceilings { Ceilings {} }
 
@@ -24,6 +29,10 @@ pub fn Ceilings.at(self, free: Int) -> Int {
 
 // Records that a job with this deadline may need this many units.
 pub fn Ceilings.add_need(edit self, units: Size, deadline: Ticks) {
+  claim every free: Size {
+    @at(free) == if free < units { min((old self).at(free), deadline) } else { (old self).at(free) }
+  }
+
   if units == 0 or @at(units - 1) <= deadline { return }
 
   // The new step replaces those that ask for no more units and have no shorter a deadline.

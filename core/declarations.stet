@@ -35,6 +35,11 @@ pub type Declarations {
   // The most bytes that the shared stack can ever need.
   pub readonly stack_bound: Size = 0,
 }
+  claim every job in @jobs { is_covered(job, @resources) }
+  claim every job in @jobs {
+    @largest_frames.get(job.deadline) is some(size) and job.frame_size <= size
+  }
+  claim @stack_bound == @largest_frames.values().sum() and @stack_bound <= max_stack_size
 
 pub type DeclarationError =
   | unknown_resource(ResourceId)
@@ -86,6 +91,10 @@ pub fn Declarations.add_job(
 }
 
 fn units_by_resource(resources: [Resource], needs: [Need]) -> List<Size> fails DeclarationError {
+  claim if succeeds {
+    result.size == resources.size and every i, units in result { units <= resources[i].units }
+  }
+
   var units = List<Size>.filled(resources.size, 0), listed = Set<ResourceId>()
   for need in needs {
     resource = resources.get(Int(need.resource)) else fail :unknown_resource(need.resource)
@@ -99,3 +108,13 @@ fn units_by_resource(resources: [Resource], needs: [Need]) -> List<Size> fails D
 
 // The most units of a resource that the job may hold at one time.
 pub fn Job.need(self, resource: ResourceId) -> Size { @needs.get(Int(resource)) else 0 }
+
+// Each of the job's needs can be met, and when one can't be met yet, the job fails the ceiling
+// test.
+spec fn is_covered(job: Job, resources: [Resource]) -> Bool {
+  job.needs.size <= resources.size and every i, need in job.needs {
+    need <= resources[i].units and every free: Size {
+      if free < need { resources[i].ceilings.at(free) <= job.deadline }
+    }
+  }
+}
