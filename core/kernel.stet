@@ -1,5 +1,6 @@
 // The scheduler. It's told what happens, and says which job runs.
 
+import cost
 import ./declarations { Declarations, JobId, ResourceId }
 import ./locks { Locks }
 import ./queue { Queue, Request }
@@ -14,6 +15,13 @@ pub type Kernel {
   stack: Stack,
   locks: Locks,
 }
+  claim every request in @queue.waiting() { was_released(request, @declared, @now) }
+  claim every frame in @stack.frames() { was_released(frame.request, @declared, @now) }
+  // `Queue.first` can only hide a request that has no claim to run.
+  claim if @queue.is_first_taken {
+    @stack.top() is some(top)
+      and every request in @queue.waiting() { top.request.deadline <= request.deadline }
+  }
 
 // What became of one release of a job. Its first four times are readings of the clock.
 pub data Run {
@@ -86,6 +94,18 @@ fn Kernel.blocker_ran(self, deadline: Int) -> Ticks {
 // if there's nothing to do. Call this after an unlock, a finish or a batch of releases. It takes
 // constant time.
 pub fn Kernel.dispatch(edit self) -> ignorable JobId? {
+  claim never allocates
+  claim cost.steps() <= 1
+  claim result == @running() and not @is_start_due()
+  claim if (old self).is_start_due() {
+    @stack.depth == old @stack.depth + 1
+      and @stack.top() is some(top)
+      and is_permutation(@queue.waiting() + [top.request], (old @queue).waiting())
+      and every request in @queue.waiting() { top.request.deadline <= request.deadline }
+  } else {
+    identical(self, old self)
+  }
+
   if @due_request() is some(request) {
     @queue.take_first()
     blocked = (@stack.top()?.ran else 0) - request.blocker_ran
@@ -168,4 +188,11 @@ pub fn Kernel.free_units(self, resource: ResourceId) -> Size {
   require 0 <= Int(resource) < @declared.resources.size
 
   @locks.free(resource)
+}
+
+// The claims above are written in terms of these definitions, which are never compiled.
+
+spec fn was_released(request: Request, declared: Declarations, now: Int) -> Bool {
+  0 <= Int(request.job) < declared.jobs.size
+    and 0 <= request.deadline - declared.jobs[Int(request.job)].deadline <= now
 }

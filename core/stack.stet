@@ -22,6 +22,7 @@ pub type Stack {
   // The most bytes that have been in use at once.
   pub readonly deepest: Size = 0,
 }
+  claim @depth <= @slots.size
 
 pub fn Stack.new(size: Size, max_depth: Size) -> Stack {
   unused = Frame { request: Request { job: 0, deadline: 0, order: 0 }, started: 0, base: 0, end: 0 }
