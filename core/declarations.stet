@@ -118,3 +118,17 @@ spec fn is_covered(job: Job, resources: [Resource]) -> Bool {
     }
   }
 }
+
+// The most bytes that jobs with this relative deadline or a longer one can use together.
+internal spec fn Declarations.bound_down_to(self, deadline: Int) -> Int {
+  @largest_frames.entry_list().sum(entry => if entry.key >= deadline { entry.value } else { 0 })
+}
+
+// The bound has room for a job's frame on top of those of all the jobs that it can preempt.
+internal proof fn frame_fits(declared: Declarations, job: Job, preempted_deadline: Int) {
+  require declared.jobs.has(job), job.deadline < preempted_deadline
+  claim 0 <= declared.bound_down_to(preempted_deadline)
+  claim declared.bound_down_to(preempted_deadline) + job.frame_size
+    <= declared.bound_down_to(job.deadline)
+  claim declared.bound_down_to(job.deadline) <= declared.stack_bound
+}

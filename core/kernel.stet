@@ -1,10 +1,10 @@
 // The scheduler. It's told what happens, and says which job runs.
 
 import cost
-import ./declarations { Declarations, JobId, ResourceId }
+import ./declarations { Declarations, JobId, ResourceId, frame_fits }
 import ./locks { Locks }
 import ./queue { Queue, Request }
-import ./stack { Stack }
+import ./stack { Frame, Stack }
 import ./ticks { Ticks, max_ticks }
 
 pub type Kernel {
@@ -16,7 +16,17 @@ pub type Kernel {
   locks: Locks,
 }
   claim every request in @queue.waiting() { was_released(request, @declared, @now) }
-  claim every frame in @stack.frames() { was_released(frame.request, @declared, @now) }
+  claim @stack.bytes.size == @declared.stack_bound and @stack.slots.size == @declared.jobs.size
+  claim every frame in @stack.frames() { is_as_declared(frame, @declared, @now) }
+  claim is_nested(@stack.frames(), @declared)
+  // A request that's earlier than a started job came after it, so its relative deadline is shorter.
+  claim every frame in @stack.frames() {
+    every request in @queue.waiting() {
+      if request.deadline < frame.request.deadline {
+        level(@declared, request.job) < level(@declared, frame.request.job)
+      }
+    }
+  }
   // `Queue.first` can only hide a request that has no claim to run.
   claim if @queue.is_first_taken {
     @stack.top() is some(top)
@@ -95,6 +105,7 @@ fn Kernel.blocker_ran(self, deadline: Int) -> Ticks {
 // constant time.
 pub fn Kernel.dispatch(edit self) -> ignorable JobId? {
   claim never allocates
+  claim never panics
   claim cost.steps() <= 1
   claim result == @running() and not @is_start_due()
   claim if (old self).is_start_due() {
@@ -107,6 +118,7 @@ pub fn Kernel.dispatch(edit self) -> ignorable JobId? {
   }
 
   if @due_request() is some(request) {
+    proof start_fits(self, request)
     @queue.take_first()
     blocked = (@stack.top()?.ran else 0) - request.blocker_ran
     @stack.push(request, @now, blocked, @declared.jobs[Int(request.job)].frame_size)
@@ -181,7 +193,11 @@ fn Kernel.acting_job(self) -> JobId fails Refusal {
 pub fn Kernel.stack_used(self) -> Size { @stack.used() }
 
 // The most bytes of the stack that have been in use at once.
-pub fn Kernel.deepest_stack(self) -> Size { @stack.deepest }
+pub fn Kernel.deepest_stack(self) -> Size {
+  claim @stack_used() <= result <= @declared.stack_bound
+
+  @stack.deepest
+}
 
 // The units of a resource that no job holds.
 pub fn Kernel.free_units(self, resource: ResourceId) -> Size {
@@ -195,4 +211,54 @@ pub fn Kernel.free_units(self, resource: ResourceId) -> Size {
 spec fn was_released(request: Request, declared: Declarations, now: Int) -> Bool {
   0 <= Int(request.job) < declared.jobs.size
     and 0 <= request.deadline - declared.jobs[Int(request.job)].deadline <= now
+}
+
+spec fn level(declared: Declarations, job: JobId) -> Int {
+  declared.jobs.get(Int(job))?.deadline else 0
+}
+
+spec fn is_as_declared(frame: Frame, declared: Declarations, now: Int) -> Bool {
+  was_released(frame.request, declared, now)
+    and frame.ran <= now
+    and frame.end - frame.base == declared.jobs[Int(frame.request.job)].frame_size
+    and frame.end <= declared.bound_down_to(level(declared, frame.request.job))
+}
+
+// Each frame has an earlier deadline than those below it, and a shorter relative one.
+spec fn is_nested(frames: [Frame], declared: Declarations) -> Bool {
+  every i in 0..frames.size {
+    every j in 0..i {
+      frames[i].request.deadline < frames[j].request.deadline
+        and level(declared, frames[i].request.job) < level(declared, frames[j].request.job)
+    }
+  }
+}
+
+// The stack has a slot and enough bytes for any job that's due to start.
+proof fn start_fits(kernel: Kernel, request: Request) {
+  require kernel.due_request() == request
+
+  spec job = kernel.declared.jobs[Int(request.job)]
+  claim kernel.stack.depth < kernel.stack.slots.size
+  claim kernel.stack.used() + job.frame_size
+    <= kernel.declared.bound_down_to(job.deadline)
+    <= kernel.declared.stack_bound
+
+  spec below = if kernel.stack.top() is some(top) {
+    level(kernel.declared, top.request.job)
+  } else {
+    job.deadline + 1
+  }
+
+  frame_fits(kernel.declared, job, below)
+  prove every frame in kernel.stack.frames() {
+    job.deadline < level(kernel.declared, frame.request.job)
+  }
+
+  pigeonhole_in_range(
+    kernel.stack.frames().map(frame => Int(frame.request.job)) + [Int(request.job)],
+    id => id,
+    0,
+    kernel.declared.jobs.size,
+  )
 }

@@ -15,14 +15,20 @@ pub data Frame {
 
 // Both lists keep the size that they're made with, so a push never allocates.
 pub type Stack {
-  bytes: List<u8>,
-  slots: List<Frame>,
+  internal readonly bytes: List<u8>,
+  internal readonly slots: List<Frame>,
   // The number of frames, which are in the first slots.
   pub readonly depth: Size = 0,
   // The most bytes that have been in use at once.
   pub readonly deepest: Size = 0,
 }
   claim @depth <= @slots.size
+  claim every frame in @frames() { frame.base <= frame.end <= @deepest }
+  claim @deepest <= @bytes.size
+  // Frames never overlap.
+  claim every i in 0..@depth {
+    every j in 0..i { @slots[j].end <= @slots[i].base }
+  }
 
 pub fn Stack.new(size: Size, max_depth: Size) -> Stack {
   unused = Frame { request: Request { job: 0, deadline: 0, order: 0 }, started: 0, base: 0, end: 0 }
