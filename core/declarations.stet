@@ -119,6 +119,11 @@ spec fn is_covered(job: Job, resources: [Resource]) -> Bool {
   }
 }
 
+// A job's relative deadline.
+internal spec fn Declarations.deadline_of(self, job: JobId) -> Int {
+  @jobs.get(Int(job))?.deadline else 0
+}
+
 // The most bytes that jobs with this relative deadline or a longer one can use together.
 internal spec fn Declarations.bound_down_to(self, deadline: Int) -> Int {
   @largest_frames.entry_list().sum(entry => if entry.key >= deadline { entry.value } else { 0 })

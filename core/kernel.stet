@@ -2,7 +2,7 @@
 
 import cost
 import ./declarations { Declarations, JobId, ResourceId, frame_fits }
-import ./locks { Locks }
+import ./locks { Locks, held_by, rest_of_need_is_free, start_has_room }
 import ./queue { Queue, Request }
 import ./stack { Frame, Stack }
 import ./ticks { Ticks, max_ticks }
@@ -23,10 +23,16 @@ pub type Kernel {
   claim every frame in @stack.frames() {
     every request in @queue.waiting() {
       if request.deadline < frame.request.deadline {
-        level(@declared, request.job) < level(@declared, frame.request.job)
+        @declared.deadline_of(request.job) < @declared.deadline_of(frame.request.job)
       }
     }
   }
+  claim @locks.is_sound(@declared)
+  claim every hold in @locks.holds {
+    any frame in @stack.frames() { frame.request.job == hold.job }
+  }
+  // What the jobs beneath a frame hold leaves enough for all of its needs.
+  claim every frame in @stack.frames() { @locks.leaves_room_for(@declared, frame.request.job) }
   // `Queue.first` can only hide a request that has no claim to run.
   claim if @queue.is_first_taken {
     @stack.top() is some(top)
@@ -119,6 +125,7 @@ pub fn Kernel.dispatch(edit self) -> ignorable JobId? {
 
   if @due_request() is some(request) {
     proof start_fits(self, request)
+    proof start_has_room(@locks, @declared, request.job)
     @queue.take_first()
     blocked = (@stack.top()?.ran else 0) - request.blocker_ran
     @stack.push(request, @now, blocked, @declared.jobs[Int(request.job)].frame_size)
@@ -158,10 +165,19 @@ pub fn Kernel.frame(self) -> edit [u8] fails Refusal {
 // Gives the running job some units of a resource. It never has to wait for them, as long as it
 // stays within the need that it declared.
 pub fn Kernel.lock(edit self, resource: ResourceId, units: Size = 1) fails Refusal {
+  claim never panics
+  claim succeeds == (old self).may_ask_for(resource, units)
+  claim if succeeds {
+    @free_units(resource) == (old self).free_units(resource) - units
+  } else {
+    identical(self, old self)
+  }
+
   job = @acting_job()
   if not 0 <= Int(resource) < @declared.resources.size { fail :unknown_resource }
   need = @declared.jobs[Int(job)].need(resource)
   if units > need - @locks.held(job, resource) { fail :beyond_need }
+  proof rest_of_need_is_free(@locks, @declared, job, resource)
   @locks.acquire(@declared, job, resource, units)
 }
 
@@ -208,20 +224,25 @@ pub fn Kernel.free_units(self, resource: ResourceId) -> Size {
 
 // The claims above are written in terms of these definitions, which are never compiled.
 
+// The running job has the right to go on, and these units would keep it within its declared need.
+// This says nothing of what's free.
+spec fn Kernel.may_ask_for(self, resource: ResourceId, units: Int) -> Bool {
+  not @is_start_due()
+    and 0 <= Int(resource) < @declared.resources.size
+    and @running() is some(job)
+    and held_by(@locks.holds, job, Int(resource)) + units <= @declared.jobs[Int(job)].need(resource)
+}
+
 spec fn was_released(request: Request, declared: Declarations, now: Int) -> Bool {
   0 <= Int(request.job) < declared.jobs.size
     and 0 <= request.deadline - declared.jobs[Int(request.job)].deadline <= now
-}
-
-spec fn level(declared: Declarations, job: JobId) -> Int {
-  declared.jobs.get(Int(job))?.deadline else 0
 }
 
 spec fn is_as_declared(frame: Frame, declared: Declarations, now: Int) -> Bool {
   was_released(frame.request, declared, now)
     and frame.ran <= now
     and frame.end - frame.base == declared.jobs[Int(frame.request.job)].frame_size
-    and frame.end <= declared.bound_down_to(level(declared, frame.request.job))
+    and frame.end <= declared.bound_down_to(declared.deadline_of(frame.request.job))
 }
 
 // Each frame has an earlier deadline than those below it, and a shorter relative one.
@@ -229,7 +250,8 @@ spec fn is_nested(frames: [Frame], declared: Declarations) -> Bool {
   every i in 0..frames.size {
     every j in 0..i {
       frames[i].request.deadline < frames[j].request.deadline
-        and level(declared, frames[i].request.job) < level(declared, frames[j].request.job)
+        and declared.deadline_of(frames[i].request.job)
+          < declared.deadline_of(frames[j].request.job)
     }
   }
 }
@@ -245,14 +267,14 @@ proof fn start_fits(kernel: Kernel, request: Request) {
     <= kernel.declared.stack_bound
 
   spec below = if kernel.stack.top() is some(top) {
-    level(kernel.declared, top.request.job)
+    kernel.declared.deadline_of(top.request.job)
   } else {
     job.deadline + 1
   }
 
   frame_fits(kernel.declared, job, below)
   prove every frame in kernel.stack.frames() {
-    job.deadline < level(kernel.declared, frame.request.job)
+    job.deadline < kernel.declared.deadline_of(frame.request.job)
   }
 
   pigeonhole_in_range(

@@ -4,7 +4,7 @@ import ./ceilings { no_ceiling }
 import ./declarations { Declarations, JobId, ResourceId }
 
 // `ceiling` is the system ceiling while this is the newest hold, so an unlock has nothing to redo.
-type Hold { job: JobId, resource: ResourceId, units: Size, ceiling: Int }
+pub data Hold { job: JobId, resource: ResourceId, units: Size, ceiling: Int }
 
 pub type Locks {
   // The units that nobody holds, by resource.
@@ -12,11 +12,13 @@ pub type Locks {
   // The units that are held, by job and then by resource.
   held_units: List<List<Size>>,
   // Jobs nest, and so do each job's locks, so one stack has them all.
-  holds: List<Hold>,
+  pub readonly holds: List<Hold>,
 }
 
 // There's room for each job to lock each of its resources once, without allocating.
 pub fn Locks.new(declared: Declarations) -> Locks {
+  claim result.is_sound(declared) and result.holds.size == 0
+
   var holds = List<Hold>()
   holds.reserve(declared.jobs.sum(job => job.needs.count(units => units > 0)))
   Locks {
@@ -46,6 +48,12 @@ pub fn Locks.acquire(
   units: Size,
 ) {
   require units <= @free(resource)
+  proved require @is_sound(declared), 0 <= Int(job) < declared.jobs.size
+  proved require every hold in @holds {
+    declared.deadline_of(job) <= declared.deadline_of(hold.job)
+  }
+
+  claim @is_sound(declared)
 
   free = @free(resource) - units
   ceiling = min(@ceiling(), declared.resources[Int(resource)].ceilings.at(free))
@@ -61,4 +69,89 @@ pub fn Locks.give_back(edit self) {
   hold = @holds.remove(@holds.size - 1)
   @free_units[Int(hold.resource)] += hold.units
   @held_units[Int(hold.job)][Int(hold.resource)] -= hold.units
+}
+
+// The kernel's claims are written in terms of these definitions, which are never compiled.
+
+spec fn taken(holds: [Hold], resource: Int) -> Int {
+  holds.sum(hold => if Int(hold.resource) == resource { hold.units } else { 0 })
+}
+
+pub spec fn held_by(holds: [Hold], job: JobId, resource: Int) -> Int {
+  holds.sum(hold => if hold.job == job and Int(hold.resource) == resource { hold.units } else { 0 })
+}
+
+// The units that are held by jobs that this one can preempt.
+spec fn held_beneath(holds: [Hold], declared: Declarations, job: JobId, resource: Int) -> Int {
+  holds.sum(hold => {
+    is_beneath = declared.deadline_of(job) < declared.deadline_of(hold.job)
+    if is_beneath and Int(hold.resource) == resource { hold.units } else { 0 }
+  })
+}
+
+// The counts agree with the holds, the holds are in the stack's order, and each has a safe ceiling.
+pub spec fn Locks.is_sound(self, declared: Declarations) -> Bool {
+  @free_units.size == declared.resources.size
+    and @held_units.size == declared.jobs.size
+    and (every r, free in @free_units { free == declared.resources[r].units - taken(@holds, r) })
+    and (every j, row in @held_units {
+      row.size == declared.resources.size
+        and every r, held in row { held == held_by(@holds, JobId(j), r) }
+    })
+    and every i, hold in @holds {
+      0 <= Int(hold.job) < declared.jobs.size
+        and 0 <= Int(hold.resource) < declared.resources.size
+        and (every below in 0..i {
+          declared.deadline_of(hold.job) <= declared.deadline_of(@holds[below].job)
+        })
+        and is_safe_ceiling(hold.ceiling, @holds[..i + 1], declared)
+    }
+}
+
+// A job that passes this ceiling needs no more than these holds leave free.
+spec fn is_safe_ceiling(ceiling: Int, holds: [Hold], declared: Declarations) -> Bool {
+  every job in declared.jobs {
+    every r, need in job.needs {
+      if job.deadline < ceiling { need <= declared.resources[r].units - taken(holds, r) }
+    }
+  }
+}
+
+pub spec fn Locks.leaves_room_for(self, declared: Declarations, job: JobId) -> Bool {
+  every r, need in declared.jobs[Int(job)].needs {
+    need + held_beneath(@holds, declared, job, r) <= declared.resources[r].units
+  }
+}
+
+pub proof fn start_has_room(locks: Locks, declared: Declarations, job: JobId) {
+  require locks.is_sound(declared), 0 <= Int(job) < declared.jobs.size
+  require declared.deadline_of(job) < locks.ceiling()
+  claim locks.leaves_room_for(declared, job)
+
+  prove is_safe_ceiling(locks.ceiling(), locks.holds, declared)
+  prove every r in 0..declared.resources.size {
+    held_beneath(locks.holds, declared, job, r) <= taken(locks.holds, r)
+  }
+}
+
+// The job that's on top can have whatever it declared and doesn't hold yet.
+pub proof fn rest_of_need_is_free(
+  locks: Locks,
+  declared: Declarations,
+  job: JobId,
+  resource: ResourceId,
+) {
+  require locks.is_sound(declared),
+    0 <= Int(job) < declared.jobs.size,
+    0 <= Int(resource) < declared.resources.size
+  require locks.leaves_room_for(declared, job)
+  require every hold in locks.holds {
+    hold.job == job or declared.deadline_of(job) < declared.deadline_of(hold.job)
+  }
+
+  claim declared.jobs[Int(job)].need(resource) - locks.held(job, resource) <= locks.free(resource)
+
+  spec r = Int(resource)
+  prove taken(locks.holds, r)
+    == held_by(locks.holds, job, r) + held_beneath(locks.holds, declared, job, r)
 }
