@@ -189,6 +189,18 @@ pub fn Kernel.unlock(edit self) fails Refusal {
 
 // Ends the running job, and takes its frame off the stack.
 pub fn Kernel.finish(edit self) -> ignorable Run fails Refusal {
+  claim never panics
+  claim succeeds
+    == (not (old self).is_start_due()
+      and (old self).running() is some(job)
+      and every hold in old @locks.holds { hold.job != job })
+  claim if succeeds {
+    result.job == (old self).running()
+      and @stack.frames() == (old @stack).frames()[..old @stack.depth - 1]
+  } else {
+    identical(self, old self)
+  }
+
   job = @acting_job()
   if @locks.last_holder() == job { fail :still_locked }
   frame = @stack.pop()
@@ -204,6 +216,9 @@ fn Kernel.acting_job(self) -> JobId fails Refusal {
   if @is_start_due() { fail :start_due }
   @running() else fail :idle
 }
+
+// The number of jobs that have started and not finished.
+pub fn Kernel.depth(self) -> Size { @stack.depth }
 
 // The bytes of the stack that are in use now.
 pub fn Kernel.stack_used(self) -> Size { @stack.used() }
@@ -231,6 +246,15 @@ spec fn Kernel.may_ask_for(self, resource: ResourceId, units: Int) -> Bool {
     and 0 <= Int(resource) < @declared.resources.size
     and @running() is some(job)
     and held_by(@locks.holds, job, Int(resource)) + units <= @declared.jobs[Int(job)].need(resource)
+}
+
+// The lowest `depth` frames belong to the same releases as before, and have the same bytes.
+pub spec fn Kernel.keeps_frames_of(self, before: Kernel, depth: Int) -> Bool {
+  depth <= @stack.depth and depth <= before.stack.depth and every i in 0..depth {
+    spec frame = before.stack.slots[i]
+    @stack.slots[i] == Frame { ..frame, ran: @stack.slots[i].ran }
+      and every at in frame.base..frame.end { @stack.bytes[at] == before.stack.bytes[at] }
+  }
 }
 
 spec fn was_released(request: Request, declared: Declarations, now: Int) -> Bool {

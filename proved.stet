@@ -1,0 +1,46 @@
+// A rule about many calls, stated on a function that makes them. Users can't import this file.
+
+import ./core/declarations { JobId, ResourceId }
+import ./core/kernel { Kernel }
+import ./core/ticks { Ticks }
+
+// Every way to change a kernel. `overwrite` stands for any edit of the running job's frame.
+pub type Call =
+  | release(JobId)
+  | dispatch
+  | advance(Ticks)
+  | lock(ResourceId, Size)
+  | unlock
+  | overwrite(List<u8>)
+  | finish
+
+// Lets the running job be preempted, and then makes any calls at all until it's back on top. It
+// can't leave the stack before the jobs that entered after it, and it finds its frame intact.
+pub fn preempt(edit kernel: Kernel, calls: [Call]) {
+  require kernel.depth() > 0
+  claim kernel.depth() >= (old kernel).depth()
+  claim if kernel.depth() == (old kernel).depth() {
+    kernel.running() == (old kernel).running() and kernel.frame() == (old kernel).frame()
+  }
+
+  depth = kernel.depth()
+  kernel.dispatch()
+  for call in calls {
+    invariant kernel.keeps_frames_of(old kernel, depth)
+
+    if kernel.depth() == depth { return }
+    make(edit kernel, call) catch _ {}  // The rule holds of refused calls too.
+  }
+}
+
+fn make(edit kernel: Kernel, call: Call) {
+  match call {
+    :release(job) => kernel.release(job)
+    :dispatch => kernel.dispatch()
+    :advance(ticks) => kernel.advance(ticks)
+    :lock(resource, units) => kernel.lock(resource, units)
+    :unlock => kernel.unlock()
+    :overwrite(bytes) => if bytes.size == kernel.frame().size { kernel.frame().copy_from(bytes) }
+    :finish => kernel.finish()
+  }
+}
