@@ -78,6 +78,14 @@ pub fn Declarations.add_job(
   frame_size: Size,
   needs: [Need] = [],
 ) -> JobId fails DeclarationError {
+  claim if fails { identical(self, old self) }
+  claim if succeeds {
+    Int(result) == old @jobs.size
+      and @jobs[Int(result)].deadline == deadline
+      and @jobs[Int(result)].frame_size == frame_size
+      and every need in needs { @jobs[Int(result)].need(need.resource) == need.units }
+  }
+
   job = Job { name, deadline, frame_size, needs: units_by_resource(@resources, needs) }
   largest = @largest_frames.get(deadline) else 0
   growth = max(frame_size - largest, 0)
@@ -92,11 +100,17 @@ pub fn Declarations.add_job(
 
 fn units_by_resource(resources: [Resource], needs: [Need]) -> List<Size> fails DeclarationError {
   claim if succeeds {
-    result.size == resources.size and every i, units in result { units <= resources[i].units }
+    result.size == resources.size
+      and every i, units in result { units <= resources[i].units }
+      and every need in needs { result.get(Int(need.resource)) == need.units }
   }
 
   var units = List<Size>.filled(resources.size, 0), listed = Set<ResourceId>()
-  for need in needs {
+  for done, need in needs {
+    invariant every earlier in needs[..done] {
+      listed.has(earlier.resource) and units.get(Int(earlier.resource)) == earlier.units
+    }
+
     resource = resources.get(Int(need.resource)) else fail :unknown_resource(need.resource)
     if not listed.add(need.resource) { fail :repeated_need(need.resource) }
     if need.units > resource.units { fail :need_too_large(need.resource) }

@@ -90,6 +90,15 @@ pub fn Kernel.new(take declared: Declarations) -> Kernel {
 
 // Asks for the job to be run once, by its deadline from now. It may be released again before then.
 pub fn Kernel.release(edit self, job: JobId) fails Refusal {
+  claim succeeds == (0 <= Int(job) < @declared.jobs.size)
+  claim if succeeds {
+    any request in @queue.waiting() {
+      request.job == job
+        and request.deadline == @now + @declared.deadline_of(job)
+        and is_permutation(@queue.waiting(), (old @queue).waiting() + [request])
+    }
+  }
+
   declaration = @declared.jobs.get(Int(job)) else fail :unknown_job
   deadline = @now + declaration.deadline
   @queue.add(Request { job, deadline, order: @release_count, blocker_ran: @blocker_ran(deadline) })
@@ -138,7 +147,20 @@ pub fn Kernel.dispatch(edit self) -> ignorable JobId? {
 pub fn Kernel.running(self) -> JobId? { @stack.top()?.request.job }
 
 // Whether `dispatch` would start a job. Until it has, the clock and the running job can't go on.
-pub fn Kernel.is_start_due(self) -> Bool { @due_request() is not none }
+pub fn Kernel.is_start_due(self) -> Bool {
+  // An earlier deadline is only kept waiting while the earliest fails the ceiling test.
+  claim result or every request in @queue.waiting() {
+    (@stack.top() is some(top) and top.request.deadline <= request.deadline)
+      or any first in @queue.waiting() {
+        first.deadline <= request.deadline and @declared.deadline_of(first.job) >= @locks.ceiling()
+      }
+  }
+
+  // So the processor is never idle while there's work to do.
+  claim if @stack.depth == 0 { result == (@queue.waiting().size > 0) }
+
+  @due_request() is not none
+}
 
 // Only the first request is tried. To let a later one pass it would add to its blocking time.
 fn Kernel.due_request(self) -> Request? {
@@ -149,6 +171,10 @@ fn Kernel.due_request(self) -> Request? {
 
 // Lets time pass, while the running job computes or the processor is idle.
 pub fn Kernel.advance(edit self, ticks: Ticks) fails Refusal {
+  claim never panics
+  claim succeeds == (not (old self).is_start_due() and old @now + ticks <= max_ticks)
+  claim @now == if succeeds { old @now + ticks } else { old @now }
+
   if @is_start_due() { fail :start_due }
   if ticks > max_ticks - @now { fail :clock_overflow }
   @now += ticks
@@ -183,6 +209,8 @@ pub fn Kernel.lock(edit self, resource: ResourceId, units: Size = 1) fails Refus
 
 // Undoes the running job's latest lock that's still in force.
 pub fn Kernel.unlock(edit self) fails Refusal {
+  claim never panics
+
   if @locks.last_holder() != @acting_job() { fail :nothing_locked }
   @locks.give_back()
 }
