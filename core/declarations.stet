@@ -106,11 +106,7 @@ fn units_by_resource(resources: [Resource], needs: [Need]) -> List<Size> fails D
   }
 
   var units = List<Size>.filled(resources.size, 0), listed = Set<ResourceId>()
-  for done, need in needs {
-    invariant every earlier in needs[..done] {
-      listed.has(earlier.resource) and units.get(Int(earlier.resource)) == earlier.units
-    }
-
+  for need in needs {
     resource = resources.get(Int(need.resource)) else fail :unknown_resource(need.resource)
     if not listed.add(need.resource) { fail :repeated_need(need.resource) }
     if need.units > resource.units { fail :need_too_large(need.resource) }

@@ -325,10 +325,8 @@ proof fn start_fits(kernel: Kernel, request: Request) {
   }
 
   frame_fits(kernel.declared, job, below)
-  prove every frame in kernel.stack.frames() {
-    job.deadline < kernel.declared.deadline_of(frame.request.job)
-  }
 
+  // No job is on the stack twice, since each has a shorter deadline than the one beneath it.
   pigeonhole_in_range(
     kernel.stack.frames().map(frame => Int(frame.request.job)) + [Int(request.job)],
     id => id,

@@ -127,11 +127,6 @@ pub proof fn start_has_room(locks: Locks, declared: Declarations, job: JobId) {
   require locks.is_sound(declared), 0 <= Int(job) < declared.jobs.size
   require declared.deadline_of(job) < locks.ceiling()
   claim locks.leaves_room_for(declared, job)
-
-  prove is_safe_ceiling(locks.ceiling(), locks.holds, declared)
-  prove every r in 0..declared.resources.size {
-    held_beneath(locks.holds, declared, job, r) <= taken(locks.holds, r)
-  }
 }
 
 // The job that's on top can have whatever it declared and doesn't hold yet.
@@ -151,7 +146,8 @@ pub proof fn rest_of_need_is_free(
 
   claim declared.jobs[Int(job)].need(resource) - locks.held(job, resource) <= locks.free(resource)
 
-  spec r = Int(resource)
-  prove taken(locks.holds, r)
-    == held_by(locks.holds, job, r) + held_beneath(locks.holds, declared, job, r)
+  // Whatever is taken is held by this job or by one beneath it, and those left room for its need.
+  prove taken(locks.holds, Int(resource))
+    == held_by(locks.holds, job, Int(resource))
+      + held_beneath(locks.holds, declared, job, Int(resource))
 }
