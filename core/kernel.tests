@@ -192,3 +192,41 @@ test "a job that needs nothing that's held can still be blocked" {
   kernel.unlock()
   expect kernel.dispatch() == medium and kernel.finish().blocked == 3
 }
+
+test "an inner lock doesn't relax the ceiling of an outer one" {
+  var kernel = three_jobs()
+  kernel.start(slow)
+  kernel.lock(bus)
+  kernel.lock(buffers)
+  kernel.release(fast)
+  expect kernel.dispatch() == slow
+  kernel.unlock()
+  expect kernel.dispatch() == slow
+  kernel.unlock()
+  expect kernel.dispatch() == fast
+}
+
+test "thousands of jobs can nest, each with a share of a huge pool" {
+  count = 5000
+  share = 1 << 40
+  var declared = Declarations.new()
+  pool = declared.add_resource("pool", count * share)
+  for job in 0..count {
+    _ = declared.add_job("job", count - job, 3, [Need { resource: pool, units: share }])
+  }
+
+  var kernel = Kernel.new(declared)
+  for job in 0..count {
+    kernel.start(JobId(job))
+    kernel.lock(pool, share)
+    kernel.frame().fill(u8(job % 251))
+  }
+
+  expect kernel.depth() == count and kernel.free_units(pool) == 0
+  expect kernel.stack_used() == kernel.declared.stack_bound
+  for job in reverse 0..count {
+    expect kernel.frame() == [u8(job % 251); 3]
+    kernel.unlock()
+    expect kernel.finish().job == JobId(job)
+  }
+}
