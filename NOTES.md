@@ -12,3 +12,13 @@
 5. The earliest deadline runs first, and only the ceiling test may hold it back.
 6. Admitting a start takes the same time however many jobs and resources there are.
 7. The blocking times and the deepest stack use that are reported are what really happened.
+
+## Other rules that a user would notice
+- Equal deadlines run in the order of their releases, and never preempt each other.
+- Only the earliest waiting job is put to the ceiling test. While it's held back, no later one starts.
+- A job that finishes exactly at its deadline isn't late. A deadline of 0 and a frame of 0 bytes are allowed.
+- A job may lock a resource again while it holds some, up to its need in all. A lock of 0 units still has to be unlocked.
+- A job is refused if it lists a resource twice, or needs more units than the resource has.
+- An unlock lets a blocked job start at once, even if all that the holder has left to do is finish.
+- In a simulation, a job that has started takes its actions at a tick, up to its next `compute`, before that tick's releases arrive. No job starts until they all have, in the order in which the arrivals were listed.
+- The clock stops at `max_ticks` (2^62 - 1), and the stack bound can't be more than 2^48 bytes. Going past either is refused.

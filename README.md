@@ -1,3 +1,104 @@
 # onestack
 
-A simulated real-time kernel in which all jobs share one byte stack. SPEC.md says what it's for.
+A simulated real-time kernel in which all jobs share one byte stack. It follows Baker's stack resource policy: the earliest deadline runs first, but a job's start is delayed until a ceiling test shows that its needs can be met. So a job that has started never waits for a resource, and nothing deadlocks.
+
+Add it to your project with `stet add PATH/TO/THIS/FOLDER local/onestack`.
+
+## Simulating a workload
+Declare the resources and jobs, say when the jobs are released, and give a function that says what each does next.
+
+```stet
+import local/onestack { Action, Arrival, Declarations, Need, Simulation }
+
+fn main() {
+  var declared = Declarations.new()
+  bus = declared.add_resource("bus", units: 1)
+  needs = [Need { resource: bus, units: 1 }]
+  motor = declared.add_job("motor", deadline: 10, frame_size: 32, needs: needs)
+  log = declared.add_job("log", deadline: 100, frame_size: 160, needs: needs)
+
+  // In the order of the jobs' declarations.
+  scripts: List<List<Action>> = [
+    [:lock(bus, 1), :compute(2), :unlock],
+    [:compute(6), :lock(bus, 1), :compute(5), :unlock, :compute(3)],
+  ]
+
+  arrivals = [Arrival.periodic(motor, period: 10, until: 1000), Arrival.once(log, at: 0)]
+  var simulation = Simulation.new(declared, arrivals)
+  report = simulation.run((job, step, edit _) => scripts[Int(job)].get(step) else :finish)
+  Console.print("{report}")
+}
+```
+```text
+job    deadline  runs  late  worst response  worst blocking  total blocking
+motor        10   100     0               5               3               3
+log         100     1     0              18               0               0
+deepest stack use: 192 bytes, of a bound of 192
+```
+
+- The function's third argument is the job's frame, where it can keep its own state. As on a real stack, a new frame holds whatever earlier jobs left there.
+- *Blocking* is the time that a release waits while a job with a later deadline runs. *Response* is the time from its release to its finish.
+- The *bound* is `declared.stack_bound`. It adds up the largest frame for each relative deadline, since jobs that share one can't preempt each other.
+- `run` goes on until every release has finished. To see them one at a time, call `next_run` instead.
+- If a job breaks a rule, such as by locking more than it declared, the call fails with a `Fault` that says which job, when and why.
+
+demo/main.stet is a larger example. Build and run it with `stet build demo/main.stet -o tmp/demo && tmp/demo`.
+
+## Driving the kernel yourself
+```stet
+import local/onestack { Declarations, Kernel }
+
+fn main() {
+  var declared = Declarations.new()
+  slow = declared.add_job("slow", deadline: 100, frame_size: 4)
+  fast = declared.add_job("fast", deadline: 10, frame_size: 2)
+
+  var kernel = Kernel.new(declared)
+  kernel.release(slow)
+  kernel.dispatch()
+  kernel.frame().fill(7)
+
+  kernel.release(fast)
+  kernel.dispatch()  // fast preempts slow.
+  kernel.frame().fill(9)
+  kernel.advance(3)
+  kernel.finish()
+
+  kernel.dispatch()  // slow resumes.
+  Console.print("{kernel.frame().map(byte => Int(byte))} at tick {kernel.now}")
+}
+```
+```text
+[7, 7, 7, 7] at tick 3
+```
+
+| Call | What it does | Time |
+|-|-|-|
+| `release(job)` | Asks for one run of the job, by its deadline from now | logarithmic |
+| `dispatch()` | Starts a job if one is due, and returns the job that's to run | constant |
+| `advance(ticks)` | Lets time pass | constant |
+| `frame()` | The running job's bytes, to read or write | constant |
+| `lock(resource, units)` | Takes units, up to the job's declared need | logarithmic |
+| `unlock()` | Undoes the job's latest lock | constant |
+| `finish()` | Ends the job, and returns its times, with how long it was blocked | logarithmic |
+
+Call `dispatch` after a release, an unlock or a finish. While a start is due, `advance`, `lock`, `unlock` and `finish` fail with `:start_due`. A call that's refused changes nothing.
+
+A kernel takes its memory when it's made: the stack, and two words for each pair of a job and a resource. It only asks for more if there are more waiting releases than jobs, or more locks held than needs declared. bench/main.stet measures about 16 ns to release and start a job when there are 10, and 60 ns when there are 100,000.
+
+## What's proved
+These hold for any declarations, and any sequence of calls on a `Kernel`.
+- **A started job never waits.** When the running job asks for units within its declared need, and no start is due, `lock` succeeds and takes them from units that were free.
+- **Jobs leave in reverse order.** `finish` removes the newest frame and no other.
+- **Preemption leaves a frame intact.** Whatever is called or written while a job is preempted, it's the same job with the same bytes when it's back on top (proved.stet).
+- **The stack stays within the bound.** It has exactly `stack_bound` bytes, and every start finds room for its whole frame.
+- **A start takes constant time.** `dispatch` takes a fixed number of steps by the compiler's cost model, and never allocates or panics.
+- **The earliest deadline starts first.** A deadline that's earlier than the running job's only waits while the earliest fails the ceiling test, and the processor is never idle while a job waits.
+
+## What's only tested
+- The kernel is compared, call by call, with a slow model of the policy. That checks the blocking times, the exact deepest stack use, the order of ties, that a ceiling is never stricter than it has to be, and that no release is blocked by more than one critical section.
+- The bound is no larger than the sum that's described above.
+- The simulator, its timetable and its report have examples worked by hand. Random workloads that pass Baker's schedulability test miss no deadline.
+
+## What's checked at run time
+A number that's out of its range, such as a negative size or time or a period of 0 in `Arrival.periodic`, panics at the call. So does an undeclared id that's given to `free_units` or `Report.job`. Ids are only numbers, so use them with the declarations that they came from.

@@ -11,6 +11,7 @@ import ./simulation/report
 import ./simulation/simulator
 
 pub type Ticks = ticks.Ticks
+pub const max_ticks = ticks.max_ticks
 
 // Declaring a system.
 pub type Declarations = declarations.Declarations

@@ -9,8 +9,7 @@ import ./report { Report }
 // What a job does next. Only `compute` takes any time.
 pub type Action = compute(Ticks) | lock(ResourceId, Size) | unlock | finish
 
-// The kernel refused a release or an action, which ends the simulation. `job` is none if the
-// processor was idle.
+// The kernel refused a release or an action. `job` is none if the processor was idle.
 pub data Fault { time: Ticks, job: JobId?, reason: Refusal }
 
 Fault is Shown {
