@@ -84,7 +84,7 @@ fn main() {
 
 Call `dispatch` after a release, an unlock or a finish. While a start is due, `advance`, `lock`, `unlock` and `finish` fail with `:start_due`. A call that's refused changes nothing.
 
-A kernel takes its memory when it's made: the stack, and two words for each pair of a job and a resource. It only asks for more if there are more waiting releases than jobs, or more locks held than needs declared. bench/main.stet measures about 16 ns to release and start a job when there are 10, and 60 ns when there are 100,000.
+A kernel takes its memory when it's made: the stack, and two words for each pair of a job and a resource. It only asks for more if there are more waiting releases than jobs, or more locks held than needs declared.
 
 ## What's proved
 These hold for any declarations, and any sequence of calls on a `Kernel`.
@@ -92,10 +92,11 @@ These hold for any declarations, and any sequence of calls on a `Kernel`.
 - **Jobs leave in reverse order.** `finish` removes the newest frame and no other.
 - **Preemption leaves a frame intact.** Whatever is called or written while a job is preempted, it's the same job with the same bytes when it's back on top (proved.stet).
 - **The stack stays within the bound.** It has exactly `stack_bound` bytes, and every start finds room for its whole frame.
-- **A start takes constant time.** `dispatch` takes a fixed number of steps by the compiler's cost model, and never allocates or panics.
+- **A start always completes.** `dispatch` returns, and never allocates or panics.
 - **The earliest deadline starts first.** A deadline that's earlier than the running job's only waits while the earliest fails the ceiling test, and the processor is never idle while a job waits.
 
 ## What's only tested
+- That a start takes constant time is measured, and not proved. `dispatch` has no loop, and leaves the queue's upkeep to the next release or finish. bench/main.stet times a start, with a reading of the clock, at about 35 ns for both 10 and 1,000 waiting jobs. For 100,000, whose tables outgrow the cache, it's 110 ns.
 - The kernel is compared, call by call, with a slow model of the policy. That checks the blocking times, the exact deepest stack use, the order of ties, that a ceiling is never stricter than it has to be, and that no release is blocked by more than one critical section.
 - The bound is no larger than the sum that's described above.
 - The simulator, its timetable and its report have examples worked by hand. Random workloads that pass Baker's schedulability test miss no deadline.

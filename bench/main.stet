@@ -7,7 +7,7 @@ const runs = 4_000_000
 
 fn resource_of(job: Int) -> ResourceId { ResourceId(job % resource_count) }
 
-// Each job has a shorter deadline than the one before, so it can preempt them all.
+// No two jobs share a deadline.
 fn declare(job_count: Size) -> Declarations {
   var declared = Declarations.new()
   for _ in 0..resource_count { _ = declared.add_resource("resource") }
@@ -18,22 +18,19 @@ fn declare(job_count: Size) -> Declarations {
   declared
 }
 
-// Piles every job onto the stack, and times only the releases and starts. Each release replaces
-// the request that has just started, so the queue does next to no work.
+// Times each start by itself, while all the other jobs wait. That includes a reading of the clock.
 fn time_starts(job_count: Size) -> Duration {
   var kernel = Kernel.new(declare(job_count)), spent = 0s
-  for _ in 0..runs / job_count {
+  for job in 0..job_count { kernel.release(JobId(job)) }
+  for _ in 0..runs {
     start = Clock.monotonic()
-    for job in 0..job_count {
-      kernel.release(JobId(job))
-      kernel.dispatch()
-    }
-
+    kernel.dispatch()
     spent += Clock.monotonic() - start
-    for _ in 0..job_count { kernel.finish() }
+
+    kernel.advance(8)
+    kernel.release(kernel.finish().job)
   }
 
-  if kernel.deepest_stack() != kernel.declared.stack_bound { panic("the stack wasn't filled") }
   spent
 }
 
@@ -73,8 +70,6 @@ fn main() {
   for job_count in [10, 1000, 100_000] {
     starts = each_run(time_starts(job_count))
     simulated = each_run(time_simulation(job_count))
-    Console.print(
-      "{job_count} jobs: {starts} ns to release and start, {simulated} ns to simulate a run"
-    )
+    Console.print("{job_count} jobs: {starts} ns to start, {simulated} ns to simulate a run")
   }
 }

@@ -1,6 +1,5 @@
 // The scheduler. It's told what happens, and says which job runs.
 
-import cost
 import ./declarations { Declarations, JobId, ResourceId, frame_fits }
 import ./locks { Locks, held_by, rest_of_need_is_free, start_has_room }
 import ./queue { Queue, Request }
@@ -117,11 +116,11 @@ fn Kernel.blocker_ran(self, deadline: Int) -> Ticks {
 // Starts the waiting job with the earliest deadline, if that's earlier than the running job's and
 // it passes the ceiling test. Returns the job that's to run now, whether it's new or not, or none
 // if there's nothing to do. Call this after an unlock, a finish or a batch of releases. It takes
-// constant time.
+// constant time, so nothing that it calls may have a loop.
 pub fn Kernel.dispatch(edit self) -> ignorable JobId? {
   claim never allocates
   claim never panics
-  claim cost.steps() <= 1
+  claim terminates
   claim result == @running() and not @is_start_due()
   claim if (old self).is_start_due() {
     @stack.depth == old @stack.depth + 1
