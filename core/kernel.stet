@@ -1,7 +1,7 @@
 // The scheduler. It's told what happens, and says which job runs.
 
 import ./declarations { Declarations, JobId, ResourceId, frame_fits }
-import ./locks { Locks, held_by, rest_of_need_is_free, start_has_room }
+import ./locks { Locks, held_by, rest_of_need_is_free, start_has_room, taken }
 import ./queue { Queue, Request }
 import ./stack { Frame, Stack }
 import ./ticks { Ticks, max_ticks }
@@ -36,6 +36,10 @@ pub type Kernel {
   claim if @queue.is_first_taken {
     @stack.top() is some(top)
       and every request in @queue.waiting() { top.request.deadline <= request.deadline }
+  }
+  // A call that's refused changes nothing. `frame` only lends some bytes, so it can't either.
+  claim every pub method except [frame] {
+    if fails { identical(self, old self) }
   }
 
 // What became of one release of a job. Its first four times are readings of the clock.
@@ -194,8 +198,11 @@ pub fn Kernel.lock(edit self, resource: ResourceId, units: Size = 1) fails Refus
   claim succeeds == (old self).may_ask_for(resource, units)
   claim if succeeds {
     @free_units(resource) == (old self).free_units(resource) - units
-  } else {
-    identical(self, old self)
+      and @locks.holds.last() is some(hold)
+      and hold.job == @running()
+      and hold.resource == resource
+      and hold.units == units
+      and @locks.holds == old @locks.holds + [hold]
   }
 
   job = @acting_job()
@@ -209,6 +216,14 @@ pub fn Kernel.lock(edit self, resource: ResourceId, units: Size = 1) fails Refus
 // Undoes the running job's latest lock that's still in force.
 pub fn Kernel.unlock(edit self) fails Refusal {
   claim never panics
+  claim succeeds
+    == (not (old self).is_start_due() and any hold in old @locks.holds { hold.job == @running() })
+  claim if succeeds {
+    (old @locks.holds).last() is some(hold)
+      and hold.job == @running()
+      and @locks.holds + [hold] == old @locks.holds
+      and @free_units(hold.resource) == (old self).free_units(hold.resource) + hold.units
+  }
 
   if @locks.last_holder() != @acting_job() { fail :nothing_locked }
   @locks.give_back()
@@ -224,8 +239,6 @@ pub fn Kernel.finish(edit self) -> ignorable Run fails Refusal {
   claim if succeeds {
     result.job == (old self).running()
       and @stack.frames() == (old @stack).frames()[..old @stack.depth - 1]
-  } else {
-    identical(self, old self)
   }
 
   job = @acting_job()
@@ -260,6 +273,7 @@ pub fn Kernel.deepest_stack(self) -> Size {
 // The units of a resource that no job holds.
 pub fn Kernel.free_units(self, resource: ResourceId) -> Size {
   require 0 <= Int(resource) < @declared.resources.size
+  claim result == @declared.resources[Int(resource)].units - taken(@locks.holds, Int(resource))
 
   @locks.free(resource)
 }

@@ -164,6 +164,22 @@ test "a job has to give back its own locks, and can't give back another's" {
   expect kernel.finish().job == medium and kernel.free_units(buffers) == 2
 }
 
+test "a lock of 0 units still has to be unlocked, and takes its turn among the others" {
+  var kernel = three_jobs()
+  kernel.start(medium)
+  kernel.lock(buffers, 2)
+  kernel.lock(each(bus, buffers), 0)  // medium hasn't declared bus, and has all of its buffers.
+  kernel.unlock()
+  expect kernel.free_units(buffers) == 1
+  kernel.unlock()
+
+  kernel.lock(buffers, 0)
+  expect kernel.finish() fails :still_locked
+  kernel.unlock()
+  expect kernel.unlock() fails :nothing_locked
+  expect kernel.finish().job == medium
+}
+
 test "blocking counts the time that a later deadline runs, and no other waiting" {
   var kernel = three_jobs()
   kernel.start(slow)

@@ -73,7 +73,7 @@ pub fn Locks.give_back(edit self) {
 
 // The kernel's claims are written in terms of these definitions, which are never compiled.
 
-spec fn taken(holds: [Hold], resource: Int) -> Int {
+pub spec fn taken(holds: [Hold], resource: Int) -> Int {
   holds.sum(hold => if Int(hold.resource) == resource { hold.units } else { 0 })
 }
 

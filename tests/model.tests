@@ -86,6 +86,11 @@ fn kernel_for(model: Model) -> Kernel {
 }
 
 fn release(edit model: Model, edit kernel: Kernel, job: Int) {
+  if not 0 <= job < model.jobs.size {
+    expect kernel.release(JobId(job)) fails :unknown_job
+    return
+  }
+
   kernel.release(JobId(job))
   deadline = model.now + model.jobs[job].deadline
   model.waiting.push(Instance { job, released: model.now, deadline })
@@ -127,6 +132,11 @@ fn lock(edit model: Model, edit kernel: Kernel, resource: Int, units: Size) {
   refusal = refusal_of(() => kernel.lock(ResourceId(resource), units))
   if model.refusal_to_act() is some(reason) {
     expect refusal == reason
+    return
+  }
+
+  if not 0 <= resource < model.units.size {
+    expect refusal == :unknown_resource
     return
   }
 
@@ -197,6 +207,11 @@ fn expect_same_state(model: Model, kernel: Kernel) {
   if model.started.last() is some(running) { expect kernel.frame() == running.frame }
 }
 
+// One of `count` ids, or now and then one that's just out of range.
+fn random_id(edit rng: random.Rng, count: Int) -> Int {
+  if count == 0 or rng.below(16) == 0 { [-1, count][rng.below(2)] } else { rng.below(count) }
+}
+
 test "the kernel agrees with the model, call by call" (seed: u64) {
   var rng = random.new(seed)
   var model = random_model(edit rng)
@@ -205,12 +220,13 @@ test "the kernel agrees with the model, call by call" (seed: u64) {
     match rng.below(16) {
       // A long backlog of late jobs would leave nothing to preempt.
       0..=2 => if model.waiting.size < 4 {
-        release(edit model, edit kernel, rng.below(model.jobs.size))
+        release(edit model, edit kernel, random_id(edit rng, model.jobs.size))
       }
       3..=5 => dispatch(edit model, edit kernel)
       6..=7 => advance(edit model, edit kernel, rng.below(3))
-      8..=10 => if not model.units.is_empty() {
-        lock(edit model, edit kernel, rng.below(model.units.size), 1 + rng.below(2))
+      8..=10 => {
+        units: Size = [0, 1, 1, 1, 1, 2, 2, 3][rng.below(8)]
+        lock(edit model, edit kernel, random_id(edit rng, model.units.size), units)
       }
       11..=12 => unlock(edit model, edit kernel)
       13..=14 => finish(edit model, edit kernel)
