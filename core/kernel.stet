@@ -123,6 +123,12 @@ fn Kernel.blocker_ran(self, deadline: Int) -> Ticks {
 // constant time, so nothing that it calls may have a loop.
 pub fn Kernel.dispatch(edit self) -> ignorable JobId? {
   claim never allocates
+  claim never frees
+
+  // The queue's upkeep takes logarithmic time, so it's left to the next release or finish.
+  claim never uses Queue.settle
+  claim never uses Queue.add
+
   claim never panics
   claim terminates
   claim result == @running() and not @is_start_due()
