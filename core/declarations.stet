@@ -1,6 +1,6 @@
 // What a firmware author says about a system before it runs, and what follows from that.
 
-import ./ceilings { Ceilings }
+import ./ceilings { Ceilings, no_ceiling }
 import ./ticks { Ticks }
 
 // Jobs and resources are each numbered from 0, in the order in which they were declared.
@@ -36,6 +36,7 @@ pub type Declarations {
   pub readonly stack_bound: Size = 0,
 }
   claim every job in @jobs { is_covered(job, @resources) }
+  claim every r, resource in @resources { is_called_for(resource.ceilings, r, @jobs) }
   claim every job in @jobs {
     @largest_frames.get(job.deadline) is some(size) and job.frame_size <= size
   }
@@ -125,6 +126,15 @@ spec fn is_covered(job: Job, resources: [Resource]) -> Bool {
   job.needs.size <= resources.size and every i, need in job.needs {
     need <= resources[i].units and every free: Size {
       if free < need { resources[i].ceilings.at(free) <= job.deadline }
+    }
+  }
+}
+
+// A resource only has a ceiling if some job with that deadline needs more of it than is free.
+spec fn is_called_for(ceilings: Ceilings, resource: Int, jobs: [Job]) -> Bool {
+  every free: Size {
+    ceilings.at(free) == no_ceiling or any job in jobs {
+      job.deadline == ceilings.at(free) and resource < job.needs.size and job.needs[resource] > free
     }
   }
 }

@@ -1,7 +1,10 @@
 // The scheduler. It's told what happens, and says which job runs.
 
 import ./declarations { Declarations, JobId, ResourceId, frame_fits }
-import ./locks { Locks, held_by, rest_of_need_is_free, start_has_room, taken }
+import ./locks {
+  Locks, ceiling_is_the_policys, held_by, passes_ceiling_test, rest_of_need_is_free, start_has_room,
+  taken,
+}
 import ./queue { Queue, Request }
 import ./stack { Frame, Stack }
 import ./ticks { Ticks, max_ticks }
@@ -135,6 +138,7 @@ pub fn Kernel.dispatch(edit self) -> ignorable JobId? {
   claim if (old self).is_start_due() {
     @stack.depth == old @stack.depth + 1
       and @stack.top() is some(top)
+      and passes_ceiling_test(@locks.holds, @declared, top.request.job)
       and is_permutation(@queue.waiting() + [top.request], (old @queue).waiting())
       and every request in @queue.waiting() { top.request.deadline <= request.deadline }
   } else {
@@ -161,7 +165,8 @@ pub fn Kernel.is_start_due(self) -> Bool {
   claim result or every request in @queue.waiting() {
     (@stack.top() is some(top) and top.request.deadline <= request.deadline)
       or any first in @queue.waiting() {
-        first.deadline <= request.deadline and @declared.deadline_of(first.job) >= @locks.ceiling()
+        first.deadline <= request.deadline
+          and not passes_ceiling_test(@locks.holds, @declared, first.job)
       }
   }
 
@@ -174,6 +179,7 @@ pub fn Kernel.is_start_due(self) -> Bool {
 // Only the first request is tried. To let a later one pass it would add to its blocking time.
 fn Kernel.due_request(self) -> Request? {
   request = try @queue.first()
+  proof ceiling_is_the_policys(@locks, @declared, request.job)
   if @stack.top() is some(top) and top.request.deadline <= request.deadline { return none }
   if @declared.jobs[Int(request.job)].deadline < @locks.ceiling() { request } else { none }
 }

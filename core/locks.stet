@@ -89,7 +89,8 @@ spec fn held_beneath(holds: [Hold], declared: Declarations, job: JobId, resource
   })
 }
 
-// The counts agree with the holds, the holds are in the stack's order, and each has a safe ceiling.
+// The counts agree with the holds, the holds are in the stack's order, and each has the ceiling
+// that the policy asks for.
 pub spec fn Locks.is_sound(self, declared: Declarations) -> Bool {
   @free_units.size == declared.resources.size
     and @held_units.size == declared.jobs.size
@@ -105,6 +106,7 @@ pub spec fn Locks.is_sound(self, declared: Declarations) -> Bool {
           declared.deadline_of(hold.job) <= declared.deadline_of(@holds[below].job)
         })
         and is_safe_ceiling(hold.ceiling, @holds[..i + 1], declared)
+        and is_tight_ceiling(hold.ceiling, @holds[..i + 1], declared)
     }
 }
 
@@ -115,6 +117,32 @@ spec fn is_safe_ceiling(ceiling: Int, holds: [Hold], declared: Declarations) -> 
       if job.deadline < ceiling { need <= declared.resources[r].units - taken(holds, r) }
     }
   }
+}
+
+// There's only a ceiling if a job with that deadline needs more than these holds leave free.
+spec fn is_tight_ceiling(ceiling: Int, holds: [Hold], declared: Declarations) -> Bool {
+  ceiling == no_ceiling or any job in declared.jobs {
+    job.deadline == ceiling
+      and any r, need in job.needs { need > declared.resources[r].units - taken(holds, r) }
+  }
+}
+
+// The policy's ceiling test, which names no ceiling that's stored: the units that are free can meet
+// the needs of this job, and of any other whose relative deadline is as short.
+pub spec fn passes_ceiling_test(holds: [Hold], declared: Declarations, job: JobId) -> Bool {
+  every other in declared.jobs {
+    every r, need in other.needs {
+      if other.deadline <= declared.deadline_of(job) {
+        need <= declared.resources[r].units - taken(holds, r)
+      }
+    }
+  }
+}
+
+pub proof fn ceiling_is_the_policys(locks: Locks, declared: Declarations, job: JobId) {
+  require locks.is_sound(declared), 0 <= Int(job) < declared.jobs.size
+  claim (declared.deadline_of(job) < locks.ceiling())
+    == passes_ceiling_test(locks.holds, declared, job)
 }
 
 pub spec fn Locks.leaves_room_for(self, declared: Declarations, job: JobId) -> Bool {
