@@ -18,6 +18,11 @@ pub type Kernel {
   locks: Locks,
 }
   claim every request in @queue.waiting() { was_released(request, @declared, @now) }
+  // Each request that waits has its own place in the order of releases.
+  claim every request in @queue.waiting() {
+    request.order < @release_count
+      and every other in @queue.waiting() { other.order != request.order or other == request }
+  }
   claim @stack.bytes.size == @declared.stack_bound and @stack.slots.size == @declared.jobs.size
   claim every frame in @stack.frames() { is_as_declared(frame, @declared, @now) }
   claim is_nested(@stack.frames(), @declared)
@@ -101,6 +106,7 @@ pub fn Kernel.release(edit self, job: JobId) fails Refusal {
     any request in @queue.waiting() {
       request.job == job
         and request.deadline == @now + @declared.deadline_of(job)
+        and (every earlier in (old @queue).waiting() { earlier.order < request.order })
         and is_permutation(@queue.waiting(), (old @queue).waiting() + [request])
     }
   }
@@ -138,9 +144,8 @@ pub fn Kernel.dispatch(edit self) -> ignorable JobId? {
   claim if (old self).is_start_due() {
     @stack.depth == old @stack.depth + 1
       and @stack.top() is some(top)
-      and passes_ceiling_test(@locks.holds, @declared, top.request.job)
+      and (old self).should_start(top.request)
       and is_permutation(@queue.waiting() + [top.request], (old @queue).waiting())
-      and every request in @queue.waiting() { top.request.deadline <= request.deadline }
   } else {
     identical(self, old self)
   }
@@ -161,6 +166,8 @@ pub fn Kernel.running(self) -> JobId? { @stack.top()?.request.job }
 
 // Whether `dispatch` would start a job. Until it has, the clock and the running job can't go on.
 pub fn Kernel.is_start_due(self) -> Bool {
+  claim result == any request in @queue.waiting() { @should_start(request) }
+
   // An earlier deadline is only kept waiting while the earliest fails the ceiling test.
   claim result or every request in @queue.waiting() {
     (@stack.top() is some(top) and top.request.deadline <= request.deadline)
@@ -291,6 +298,18 @@ pub fn Kernel.free_units(self, resource: ResourceId) -> Size {
 }
 
 // The claims above are written in terms of these definitions, which are never compiled.
+
+// The policy. The request has the earliest deadline of those that wait, and was the first of them
+// to be released with it. That deadline is earlier than any started job's, and the ceiling test
+// passes.
+spec fn Kernel.should_start(self, request: Request) -> Bool {
+  (every other in @queue.waiting() {
+    request.deadline < other.deadline
+      or (request.deadline == other.deadline and request.order <= other.order)
+  })
+    and (every frame in @stack.frames() { request.deadline < frame.request.deadline })
+    and passes_ceiling_test(@locks.holds, @declared, request.job)
+}
 
 // The running job has the right to go on, and these units would keep it within its declared need.
 // This says nothing of what's free.
