@@ -34,6 +34,8 @@ pub fn preempt(edit kernel: Kernel, calls: [Call]) {
 }
 
 fn make(edit kernel: Kernel, call: Call) {
+  claim kernel.keeps_frames_of(old kernel, (old kernel).depth() - 1)
+
   match call {
     :release(job) => kernel.release(job)
     :dispatch => kernel.dispatch()

@@ -49,6 +49,17 @@ pub type Kernel {
   claim every pub method except [frame] {
     if fails { identical(self, old self) }
   }
+  // What each call leaves alone. These also cover any method that's added later.
+  claim every pub method except [frame] {
+    identical(@declared, old @declared)
+      and @keeps_frames_of(old self, min(@stack.depth, old @stack.depth))
+  }
+  claim every pub method except [frame, dispatch, finish] { @stack.depth == old @stack.depth }
+  claim every pub method except [frame, release, dispatch] {
+    is_permutation(@queue.waiting(), (old @queue).waiting())
+  }
+  claim every pub method except [frame, lock, unlock] { @locks.holds == old @locks.holds }
+  claim every pub method except [frame, advance] { @now == old @now }
 
 // What became of one release of a job. Its first four times are readings of the clock.
 pub data Run {
