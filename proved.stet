@@ -1,4 +1,4 @@
-// A rule about many calls, stated on a function that makes them. Users can't import this file.
+// Rules that no one method can state, such as one about many calls. Users can't import this file.
 
 import ./core/declarations { JobId, ResourceId }
 import ./core/kernel { Kernel }
@@ -13,6 +13,13 @@ pub type Call =
   | unlock
   | overwrite(List<u8>)
   | finish
+
+// The running job can reach a frame of exactly the size that it declared.
+pub proof fn frame_is_whole(kernel: Kernel) {
+  claim if kernel.running() is some(job) {
+    kernel.frame().size == kernel.declared.jobs[Int(job)].frame_size
+  }
+}
 
 // Lets the running job be preempted, and then makes any calls at all until it's back on top. It
 // can't leave the stack before the jobs that entered after it, and it finds its frame intact.

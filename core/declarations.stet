@@ -144,6 +144,10 @@ internal spec fn Declarations.deadline_of(self, job: JobId) -> Int {
   @jobs.get(Int(job))?.deadline else 0
 }
 
+internal spec fn Declarations.frame_size_of(self, job: JobId) -> Int {
+  @jobs.get(Int(job))?.frame_size else 0
+}
+
 // The most bytes that jobs with this relative deadline or a longer one can use together.
 internal spec fn Declarations.bound_down_to(self, deadline: Int) -> Int {
   @largest_frames.entry_list().sum(entry => if entry.key >= deadline { entry.value } else { 0 })

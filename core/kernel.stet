@@ -60,6 +60,10 @@ pub type Kernel {
   }
   claim every pub method except [frame, lock, unlock] { @locks.holds == old @locks.holds }
   claim every pub method except [frame, advance] { @now == old @now }
+  // The deepest use starts at 0, so it's always the most that has been in use after any call.
+  claim every pub method except [frame] {
+    @deepest_stack() == max((old self).deepest_stack(), @stack_used())
+  }
 
 // What became of one release of a job. Its first four times are readings of the clock.
 pub data Run {
@@ -104,6 +108,9 @@ Refusal is Shown {
 
 // Makes an idle kernel at time 0, with a stack of exactly `declared.stack_bound` bytes.
 pub fn Kernel.new(take declared: Declarations) -> Kernel {
+  claim identical(result.declared, declared) and result.now == 0 and result.deepest_stack() == 0
+  claim result.stack.depth == 0 and result.queue.waiting().size == 0
+
   queue = Queue.new(declared.jobs.size)
   stack = Stack.new(declared.stack_bound, declared.jobs.size)
   locks = Locks.new(declared)
@@ -291,7 +298,11 @@ fn Kernel.acting_job(self) -> JobId fails Refusal {
 pub fn Kernel.depth(self) -> Size { @stack.depth }
 
 // The bytes of the stack that are in use now.
-pub fn Kernel.stack_used(self) -> Size { @stack.used() }
+pub fn Kernel.stack_used(self) -> Size {
+  claim result == @stack.frames().sum(frame => @declared.frame_size_of(frame.request.job))
+
+  @stack.used()
+}
 
 // The most bytes of the stack that have been in use at once.
 pub fn Kernel.deepest_stack(self) -> Size {

@@ -25,6 +25,11 @@ pub type Stack {
   claim @depth <= @slots.size
   claim every frame in @frames() { frame.base <= frame.end <= @deepest }
   claim @deepest <= @bytes.size
+  // No byte is wasted between frames.
+  claim @used() == @frames().sum(frame => frame.end - frame.base)
+  claim every i, frame in @frames() {
+    frame.base == if i == 0 { 0 } else { @slots[i - 1].end }
+  }
   // Frames never overlap.
   claim every i in 0..@depth {
     every j in 0..i { @slots[j].end <= @slots[i].base }
