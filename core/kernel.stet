@@ -1,9 +1,10 @@
 // The scheduler. It's told what happens, and says which job runs.
 
+import ./blocking { blocked_so_far, extended, is_owed, time_blocked }
 import ./declarations { Declarations, JobId, ResourceId, frame_fits }
 import ./locks {
-  Locks, ceiling_is_the_policys, held_by, passes_ceiling_test, rest_of_need_is_free, start_has_room,
-  taken,
+  Locks, ceiling_is_the_policys, held_by, passes_when_unlocked, passes_ceiling_test,
+  rest_of_need_is_free, start_has_room, taken,
 }
 import ./queue { Queue, Request }
 import ./stack { Frame, Stack }
@@ -16,6 +17,8 @@ pub type Kernel {
   queue: Queue,
   stack: Stack,
   locks: Locks,
+  // What really ran in each tick, which the blocking times are proved against. It takes no memory.
+  timeline: ProofOnly<List<Int?>> = proof_only([]),
 }
   claim every request in @queue.waiting() { was_released(request, @declared, @now) }
   // Each request that waits has its own place in the order of releases.
@@ -38,12 +41,20 @@ pub type Kernel {
   claim every hold in @locks.holds {
     any frame in @stack.frames() { frame.request.job == hold.job }
   }
-  // What the jobs beneath a frame hold leaves enough for all of its needs.
+  // What the jobs beneath a frame hold leaves enough for its needs, and for those of any job whose
+  // relative deadline is as short. So once it has unlocked, no earlier deadline is held back.
   claim every frame in @stack.frames() { @locks.leaves_room_for(@declared, frame.request.job) }
   // `Queue.first` can only hide a request that has no claim to run.
   claim if @queue.is_first_taken {
     @stack.top() is some(top)
       and every request in @queue.waiting() { top.request.deadline <= request.deadline }
+  }
+  claim @timeline.size == @now
+  claim every request in @queue.waiting() {
+    is_owed(request, blocked_so_far(@timeline, @declared, request), @stack.frames())
+  }
+  claim every frame in @stack.frames() {
+    frame.blocked == blocked_so_far(@timeline, @declared, frame.request)
   }
   // A call that's refused changes nothing. `frame` only lends some bytes, so it can't either.
   claim every pub method except [frame] {
@@ -59,7 +70,7 @@ pub type Kernel {
     is_permutation(@queue.waiting(), (old @queue).waiting())
   }
   claim every pub method except [frame, lock, unlock] { @locks.holds == old @locks.holds }
-  claim every pub method except [frame, advance] { @now == old @now }
+  claim every pub method except [frame, advance] { @now == old @now and @timeline == old @timeline }
   // The deepest use starts at 0, so it's always the most that has been in use after any call.
   claim every pub method except [frame] {
     @deepest_stack() == max((old self).deepest_stack(), @stack_used())
@@ -163,6 +174,7 @@ pub fn Kernel.dispatch(edit self) -> ignorable JobId? {
     @stack.depth == old @stack.depth + 1
       and @stack.top() is some(top)
       and (old self).should_start(top.request)
+      and top.started == @now
       and is_permutation(@queue.waiting() + [top.request], (old @queue).waiting())
   } else {
     identical(self, old self)
@@ -215,9 +227,16 @@ pub fn Kernel.advance(edit self, ticks: Ticks) fails Refusal {
   claim succeeds == (not (old self).is_start_due() and old @now + ticks <= max_ticks)
   claim @now == if succeeds { old @now + ticks } else { old @now }
 
+  // Time only passes with an earlier deadline waiting if the running job is in a critical section.
+  claim if succeeds and @stack.top() is some(top) and @locks.last_holder() != top.request.job {
+    every request in @queue.waiting() { top.request.deadline <= request.deadline }
+  }
+
   if @is_start_due() { fail :start_due }
+  proof nothing_is_blocked(self)
   if ticks > max_ticks - @now { fail :clock_overflow }
   @now += ticks
+  @timeline = proof_only(extended(@timeline, @stack.top()?.request.deadline, ticks))
   @stack.run_for(ticks)
 }
 
@@ -278,8 +297,19 @@ pub fn Kernel.finish(edit self) -> ignorable Run fails Refusal {
       and @stack.frames() == (old @stack).frames()[..old @stack.depth - 1]
   }
 
+  // The run's times are those of its frame, and it was blocked whenever a later deadline ran.
+  claim if succeeds {
+    (old @stack).top() is some(top)
+      and result.deadline == top.request.deadline
+      and result.released + @declared.deadline_of(result.job) == result.deadline
+      and result.started == top.started
+      and result.finished == @now
+      and result.blocked == time_blocked(@timeline, result.released, result.deadline)
+  }
+
   job = @acting_job()
   if @locks.last_holder() == job { fail :still_locked }
+  proof nothing_is_blocked(self)
   frame = @stack.pop()
   @queue.settle()
 
@@ -399,4 +429,17 @@ proof fn start_fits(kernel: Kernel, request: Request) {
     0,
     kernel.declared.jobs.size,
   )
+}
+
+// A job that holds nothing blocks nobody, so a blocker can't finish before those that it blocks
+// start.
+proof fn nothing_is_blocked(kernel: Kernel) {
+  require not kernel.is_start_due()
+  claim if kernel.stack.top() is some(top) and kernel.locks.last_holder() != top.request.job {
+    every request in kernel.queue.waiting() { top.request.deadline <= request.deadline }
+  }
+
+  if kernel.running() is some(job) and kernel.locks.last_holder() != job {
+    passes_when_unlocked(kernel.locks, kernel.declared, job)
+  }
 }

@@ -146,8 +146,12 @@ pub proof fn ceiling_is_the_policys(locks: Locks, declared: Declarations, job: J
 }
 
 pub spec fn Locks.leaves_room_for(self, declared: Declarations, job: JobId) -> Bool {
-  every r, need in declared.jobs[Int(job)].needs {
-    need + held_beneath(@holds, declared, job, r) <= declared.resources[r].units
+  every other in declared.jobs {
+    every r, need in other.needs {
+      if other.deadline <= declared.deadline_of(job) {
+        need + held_beneath(@holds, declared, job, r) <= declared.resources[r].units
+      }
+    }
   }
 }
 
@@ -178,4 +182,16 @@ pub proof fn rest_of_need_is_free(
   prove taken(locks.holds, Int(resource))
     == held_by(locks.holds, job, Int(resource))
       + held_beneath(locks.holds, declared, job, Int(resource))
+}
+
+// The job that's on top still passes the ceiling test whenever it holds nothing.
+pub proof fn passes_when_unlocked(locks: Locks, declared: Declarations, job: JobId) {
+  require locks.is_sound(declared), 0 <= Int(job) < declared.jobs.size
+  require locks.leaves_room_for(declared, job)
+  require every hold in locks.holds { declared.deadline_of(job) < declared.deadline_of(hold.job) }
+  claim passes_ceiling_test(locks.holds, declared, job)
+
+  prove every r in 0..declared.resources.size {
+    taken(locks.holds, r) == held_beneath(locks.holds, declared, job, r)
+  }
 }
