@@ -40,6 +40,10 @@ pub type Declarations {
   claim every job in @jobs {
     @largest_frames.get(job.deadline) is some(size) and job.frame_size <= size
   }
+  // So the bound isn't padded: each of its terms is the frame of some job.
+  claim every deadline, size in @largest_frames {
+    any job in @jobs { job.deadline == deadline and job.frame_size == size }
+  }
   claim @stack_bound == @largest_frames.values().sum() and @stack_bound <= max_stack_size
 
 pub type DeclarationError =
@@ -66,6 +70,10 @@ pub fn Declarations.new() -> Declarations { Declarations {} }
 
 // Declares a resource that has some interchangeable units. A mutex has one.
 pub fn Declarations.add_resource(edit self, name: Str, units: Size = 1) -> ResourceId {
+  claim Int(result) == old @resources.size and @resources.size == old @resources.size + 1
+  claim @resources[Int(result)].units == units and identical(@jobs, old @jobs)
+  claim every r, resource in old @resources { @resources[r].units == resource.units }
+
   @resources.push(Resource { name, units, ceilings: Ceilings.new() })
   ResourceId(@resources.size - 1)
 }
@@ -79,13 +87,24 @@ pub fn Declarations.add_job(
   frame_size: Size,
   needs: [Need] = [],
 ) -> JobId fails DeclarationError {
+  // It's only refused for a bad need, or if the bound would be too large.
+  spec replaced = (old @largest_frames).get(deadline) else 0
+  claim succeeds
+    == (are_valid(needs, old @resources)
+      and old @stack_bound - replaced + frame_size <= max_stack_size)
   claim if fails { identical(self, old self) }
   claim if succeeds {
     Int(result) == old @jobs.size
       and @jobs[Int(result)].deadline == deadline
       and @jobs[Int(result)].frame_size == frame_size
-      and every need in needs { @jobs[Int(result)].need(need.resource) == need.units }
+      and (every need in needs { @jobs[Int(result)].need(need.resource) == need.units })
+      and every r, units in @jobs[Int(result)].needs { units == 0 or is_listed(needs, r) }
   }
+
+  // What was declared before stays as it was.
+  claim if succeeds { identical(@jobs, old @jobs + [@jobs[Int(result)]]) }
+  claim @resources.size == old @resources.size
+    and every r, resource in old @resources { @resources[r].units == resource.units }
 
   job = Job { name, deadline, frame_size, needs: units_by_resource(@resources, needs) }
   largest = @largest_frames.get(deadline) else 0
@@ -100,9 +119,12 @@ pub fn Declarations.add_job(
 }
 
 fn units_by_resource(resources: [Resource], needs: [Need]) -> List<Size> fails DeclarationError {
+  claim succeeds == are_valid(needs, resources)
   claim if succeeds {
     result.size == resources.size
-      and every i, units in result { units <= resources[i].units }
+      and every i, units in result {
+        units <= resources[i].units and (units == 0 or is_listed(needs, i))
+      }
       and every need in needs { result.get(Int(need.resource)) == need.units }
   }
 
@@ -119,6 +141,19 @@ fn units_by_resource(resources: [Resource], needs: [Need]) -> List<Size> fails D
 
 // The most units of a resource that the job may hold at one time.
 pub fn Job.need(self, resource: ResourceId) -> Size { @needs.get(Int(resource)) else 0 }
+
+// Each need is of a different resource, which has been declared and has that many units.
+spec fn are_valid(needs: [Need], resources: [Resource]) -> Bool {
+  every i, need in needs {
+    resources.get(Int(need.resource)) is some(resource)
+      and need.units <= resource.units
+      and every j in 0..i { needs[j].resource != need.resource }
+  }
+}
+
+spec fn is_listed(needs: [Need], resource: Int) -> Bool {
+  any need in needs { Int(need.resource) == resource }
+}
 
 // Each of the job's needs can be met, and when one can't be met yet, the job fails the ceiling
 // test.
