@@ -1,0 +1,86 @@
+// A slow model of the stack resource policy, which shares no code with the kernel. It works
+// everything out again each time, and gives each job a frame of its own.
+
+import onestack { Declarations, Need, Refusal, ResourceId }
+import random
+
+pub data ModelJob { deadline: Int, frame_size: Size, needs: List<Size> }
+
+pub data Instance {
+  job: Int,
+  released: Int,
+  deadline: Int,
+  started: Int = 0,
+  blocked: Int = 0,
+  // The numbers of the outermost critical sections that have blocked it.
+  blocked_by: Set<Int> = Set(),
+  section: Int = 0,
+  locks: List<(Int, Int)> = [],
+  frame: List<u8> = [],
+}
+
+pub data Model {
+  units: List<Size>,
+  jobs: List<ModelJob>,
+  now: Int = 0,
+  waiting: List<Instance> = [],
+  started: List<Instance> = [],
+  section_count: Int = 0,
+  deepest: Int = 0,
+}
+
+pub fn Instance.held(self, resource: Int) -> Int {
+  @locks.sum(((locked, units)) => if locked == resource { units } else { 0 })
+}
+
+pub fn Model.free(self, resource: Int) -> Int {
+  @units[resource] - @started.sum(instance => instance.held(resource))
+}
+
+pub fn Model.stack_used(self) -> Int { @started.sum(instance => @jobs[instance.job].frame_size) }
+
+// A job may start if its needs can be met, and so can those of any job with a deadline as short.
+fn Model.passes_ceiling_test(self, job: Int) -> Bool {
+  for other in @jobs {
+    for resource, need in other.needs {
+      if other.deadline <= @jobs[job].deadline and need > @free(resource) { return false }
+    }
+  }
+
+  true
+}
+
+// The position in `waiting` of the instance that should start.
+pub fn Model.due(self) -> Int? {
+  at = try @waiting.find_min_by(instance => instance.deadline)
+  is_earliest = @started.all(instance => @waiting[at].deadline < instance.deadline)
+  if is_earliest and @passes_ceiling_test(@waiting[at].job) { at } else { none }
+}
+
+pub fn Model.refusal_to_act(self) -> Refusal? {
+  if @due() is not none { :start_due } else if @started.is_empty() { :idle } else { none }
+}
+
+// Few deadlines and units, so that ties and shortages are common.
+pub fn random_model(edit rng: random.Rng) -> Model {
+  units = List<Size>.filled_by(rng.below(4), _ => rng.below(5))
+  jobs = List.filled_by(1 + rng.below(7), _ => ModelJob {
+    deadline: 5 * rng.below(8),
+    frame_size: rng.below(6),
+    needs: units.map(total => if rng.below(2) == 0 { Size(0) } else { rng.below(total + 1) }),
+  })
+
+  Model { units, jobs }
+}
+
+pub fn declarations_for(model: Model) -> Declarations {
+  var declared = Declarations.new()
+  for units in model.units { _ = declared.add_resource("resource", units) }
+  for job in model.jobs {
+    needs =
+      List.filled_by(job.needs.size, i => Need { resource: ResourceId(i), units: job.needs[i] })
+    _ = declared.add_job("job", job.deadline, job.frame_size, needs)
+  }
+
+  declared
+}
