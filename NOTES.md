@@ -20,5 +20,5 @@
 - A job may lock a resource again while it holds some, up to its need in all. A lock of 0 units still has to be unlocked.
 - A job is refused if it lists a resource twice, or needs more units than the resource has.
 - An unlock lets a blocked job start at once, even if all that the holder has left to do is finish.
-- In a simulation, a job that has started takes its actions at a tick, up to its next `compute`, before that tick's releases arrive. No job starts until they all have, in the order in which the arrivals were listed.
+- In a simulation, a job that has started takes its actions at a tick, before that tick's releases arrive, until it computes for a tick or more or another job is due to start. No job starts until they all have, in the order in which the arrivals were listed.
 - The clock stops at `max_ticks` (2^62 - 1), and the stack bound can't be more than 2^48 bytes. Going past either is refused.

@@ -42,6 +42,12 @@ test "a job whose work ends on a tick finishes before that tick's release" {
     == [(slow, 0, 3, 0), (fast, 3, 4, 0)]
 }
 
+test "computing for no ticks doesn't let that tick's release in" {
+  scripts: List<List<Action>> = [[:compute(3), :compute(0)], [:compute(1)]]
+  expect outline([Arrival.once(slow, 0), Arrival.once(fast, 3)], scripts)
+    == [(slow, 0, 3, 0), (fast, 3, 4, 0)]
+}
+
 test "all of a tick's releases are seen before any job starts" {
   arrivals = [Arrival.once(fast, 0), Arrival.once(slow, each(1, 2)), Arrival.once(fast, 2)]
   expect outline(arrivals, [[:compute(1)], [:compute(2)]])

@@ -1,6 +1,6 @@
 // The kernel against a slow model of the stack resource policy.
 
-import onestack { JobId, Kernel, Refusal, ResourceId, Run }
+import onestack { JobId, Kernel, Refusal, ResourceId }
 import random
 import ./policy { Instance, Model, declarations_for, random_model }
 
@@ -93,14 +93,7 @@ fn finish(edit model: Model, edit kernel: Kernel) {
     expect kernel.finish() fails :still_locked
   } else {
     done = model.started.remove(model.started.size - 1)
-    expect kernel.finish() == Run {
-      job: JobId(done.job),
-      released: done.released,
-      started: done.started,
-      finished: model.now,
-      deadline: done.deadline,
-      blocked: done.blocked,
-    }
+    expect kernel.finish() == done.run(finished: model.now)
   }
 }
 

@@ -1,7 +1,7 @@
 // A slow model of the stack resource policy, which shares no code with the kernel. It works
 // everything out again each time, and gives each job a frame of its own.
 
-import onestack { Declarations, Need, Refusal, ResourceId }
+import onestack { Declarations, JobId, Need, Refusal, ResourceId, Run }
 import random
 
 pub data ModelJob { deadline: Int, frame_size: Size, needs: List<Size> }
@@ -31,6 +31,17 @@ pub data Model {
 
 pub fn Instance.held(self, resource: Int) -> Int {
   @locks.sum(((locked, units)) => if locked == resource { units } else { 0 })
+}
+
+pub fn Instance.run(self, finished: Int) -> Run {
+  Run {
+    job: JobId(@job),
+    released: @released,
+    started: @started,
+    finished,
+    deadline: @deadline,
+    blocked: @blocked,
+  }
 }
 
 pub fn Model.free(self, resource: Int) -> Int {

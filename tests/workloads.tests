@@ -1,6 +1,8 @@
 // Whole simulations, through the package's public names.
 
-import onestack { Action, Arrival, Declarations, JobId, Need, Report, ResourceId, Simulation }
+import onestack {
+  Action, Arrival, Declarations, JobId, Need, Report, ResourceId, Simulation, max_ticks,
+}
 import random
 
 fn run_scripts(declared: Declarations, arrivals: [Arrival], scripts: [List<Action>]) -> Report {
@@ -26,6 +28,18 @@ test "the report has each job's blocking and lateness, and the deepest stack" {
     spare         9     0     0               0               0               0
     deepest stack use: 80 bytes, of a bound of 180
     """
+}
+
+test "the total blocking can be more than an Int holds" {
+  var declared = Declarations.new()
+  bus = declared.add_resource("bus")
+  hog = declared.add_job("hog", max_ticks, 0, [Need { resource: bus }])
+  motor = declared.add_job("motor", 0, 0, [Need { resource: bus }])
+
+  arrivals = [Arrival.once(hog, 0), Arrival { job: motor, first: 1, period: 0, count: 3 }]
+  report = run_scripts(declared, arrivals, [[:lock(bus, 1), :compute(max_ticks), :unlock], []])
+  expect report.job(hog).late_runs == 0 and report.job(motor).worst_blocking == max_ticks - 1
+  expect report.job(motor).total_blocking == 3 * i128(max_ticks - 1)
 }
 
 test "a system with nothing in it has an empty report" {
