@@ -190,8 +190,4 @@ pub proof fn passes_when_unlocked(locks: Locks, declared: Declarations, job: Job
   require locks.leaves_room_for(declared, job)
   require every hold in locks.holds { declared.deadline_of(job) < declared.deadline_of(hold.job) }
   claim passes_ceiling_test(locks.holds, declared, job)
-
-  prove every r in 0..declared.resources.size {
-    taken(locks.holds, r) == held_beneath(locks.holds, declared, job, r)
-  }
 }
