@@ -110,6 +110,7 @@ fn refusal_of(call: fn() fails Refusal) -> Refusal? {
 
 fn expect_same_state(model: Model, kernel: Kernel) {
   expect kernel.now == model.now and kernel.is_start_due() == (model.due() is not none)
+  expect kernel.depth() == model.started.size
   expect kernel.stack_used() == model.stack_used() and kernel.deepest_stack() == model.deepest
   expect model.deepest <= kernel.declared.stack_bound
   for resource in 0..model.units.size {
