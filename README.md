@@ -84,22 +84,32 @@ fn main() {
 
 Call `dispatch` after a release, an unlock or a finish. While a start is due, `advance`, `lock`, `unlock` and `finish` fail with `:start_due`. A call that's refused changes nothing.
 
-A kernel takes its memory when it's made: the stack, and two words for each pair of a job and a resource. It only asks for more if there are more waiting releases than jobs, or more locks held than needs declared.
+A kernel takes its memory when it's made: the stack, and two words for each pair of a job and a resource. It only asks for more if there are more waiting releases than jobs, or more locks held than needs declared, not counting needs of 0 units. A copy of a kernel doesn't get that spare room, and grows as it's used.
 
 ## What's proved
 These hold for any declarations, and any sequence of calls on a `Kernel`.
 - **A started job never waits.** When the running job asks for units within its declared need, and no start is due, `lock` succeeds and takes them from units that were free.
-- **Jobs leave in reverse order.** `finish` removes the newest frame and no other.
+- **An unlock undoes the latest lock,** even one of 0 units, and gives back just what that took. It succeeds whenever the running job holds a lock and no start is due. A job can't finish while it holds one.
+- **Jobs leave in reverse order.** `finish` removes the newest frame and no other, and no other call removes any.
 - **Preemption leaves a frame intact.** Whatever is called or written while a job is preempted, it's the same job with the same bytes when it's back on top (proved.stet).
-- **The stack stays within the bound.** It has exactly `stack_bound` bytes, and every start finds room for its whole frame.
-- **A start always completes.** `dispatch` returns, and never allocates or panics.
-- **The earliest deadline starts first.** A deadline that's earlier than the running job's only waits while the earliest fails the ceiling test, and the processor is never idle while a job waits.
+- **The stack stays within the bound.** It has exactly `stack_bound` bytes, and every start finds room for its whole frame. The bound is exactly the sum that's described above.
+- **The earliest deadline starts first,** and of equal ones, the first to be released. It starts exactly when it's earlier than every started job's and passes the ceiling test. That test is the policy's and no stricter: the free units have to meet the needs of the job, and of every job whose relative deadline is as short. So the processor is never idle while a job waits.
+- **A run's blocking time is exact.** It's the number of ticks since its release in which a job with a later deadline ran. Nobody is blocked unless the running job holds a lock.
+- **The deepest stack use is exact.** It's the most that the started jobs' declared frames have added up to at one time.
+- **No release is lost, and a call that's refused changes nothing.** A release stays in the queue until it starts.
+- **A start always completes.** `dispatch` returns, and never allocates, frees or panics.
+- **Declarations are recorded as they're given.** A job is only refused for a need that's undeclared, repeated or too large, or if the bound would pass its limit.
+
+The proofs stop at `Kernel` and `Declarations`. They say nothing about `Simulation` or its `Report`, or that a release will ever start, which is up to the jobs that run before it.
 
 ## What's only tested
-- That a start takes constant time is measured, and not proved. `dispatch` has no loop, and leaves the queue's upkeep to the next release or finish. bench/main.stet times a start, with a reading of the clock, at about 35 ns for both 10 and 1,000 waiting jobs. For 100,000, whose tables outgrow the cache, it's 110 ns.
-- The kernel is compared, call by call, with a slow model of the policy. That checks the blocking times, the exact deepest stack use, the order of ties, that a ceiling is never stricter than it has to be, and that no release is blocked by more than one critical section.
-- The bound is no larger than the sum that's described above.
-- The simulator, its timetable and its report have examples worked by hand. Random workloads that pass Baker's schedulability test miss no deadline.
+- **A start takes constant time.** test/constant_start.sh counts the instructions that `dispatch` runs on each of its paths, in an unoptimized build. They have to be the same whether there are 2, 30 or 1,000 each of nested jobs, waiting releases, resources, locks and bytes in a frame. The script needs valgrind, and is skipped without it. The compiler also checks that `dispatch` leaves the queue's upkeep to the next release or finish.
+- **A kernel takes its memory when it's made.** Tests go right up to both of the limits above, and see that nothing is allocated.
+- **The kernel is compared with a slow model of the policy,** call by call. Besides what's proved, that checks which reason a refusal gives, and that no release is blocked by more than one critical section.
+- **The simulator is compared with a model that visits every tick.** That checks the order of events within a tick, each run, the report's totals after each run, and where a fault stops it.
+- The report's text and times near the clock's limit have examples worked by hand. Random workloads that pass Baker's schedulability test miss no deadline.
+
+Nothing checks the other calls' times in the table above. bench/main.stet times a start, with a reading of the clock, at about 35 ns for both 10 and 1,000 waiting jobs. For 100,000, whose tables outgrow the cache, it's 110 ns.
 
 ## What's checked at run time
 A number that's out of its range, such as a negative size or time or a period of 0 in `Arrival.periodic`, panics at the call. So does an undeclared id that's given to `free_units` or `Report.job`. Ids are only numbers, so use them with the declarations that they came from.
