@@ -88,7 +88,7 @@ A kernel takes its memory when it's made: the stack, and two words for each pair
 
 ## What's proved
 These hold for any declarations, and any sequence of calls on a `Kernel`.
-- **A started job never waits.** When the running job asks for units within its declared need, and no start is due, `lock` succeeds and takes them from units that were free.
+- **A started job never waits.** When the running job asks for units within its declared need, and no start is due, `lock` returns, succeeds and takes them from units that were free.
 - **An unlock undoes the latest lock,** even one of 0 units, and gives back just what that took. It succeeds whenever the running job holds a lock and no start is due. A job can't finish while it holds one.
 - **Jobs leave in reverse order.** `finish` removes the newest frame and no other, and no other call removes any.
 - **Preemption leaves a frame intact.** Whatever is called or written while a job is preempted, it's the same job with the same bytes when it's back on top (proved.stet).
@@ -97,7 +97,7 @@ These hold for any declarations, and any sequence of calls on a `Kernel`.
 - **A run's blocking time is exact.** It's the number of ticks since its release in which a job with a later deadline ran. Nobody is blocked unless the running job holds a lock.
 - **The deepest stack use is exact.** It's the most that the started jobs' declared frames have added up to at one time.
 - **No release is lost, and a call that's refused changes nothing.** A release stays in the queue until it starts.
-- **A start always completes.** `dispatch` returns, and never allocates, frees or panics.
+- **These calls never hang or panic:** `dispatch`, `advance`, `lock`, `unlock` and `finish`. `dispatch` never allocates or frees either.
 - **Declarations are recorded as they're given.** A job is only refused for a need that's undeclared, repeated or too large, or if the bound would pass its limit.
 
 The proofs stop at `Kernel` and `Declarations`. They say nothing about `Simulation` or its `Report`, or that a release will ever start, which is up to the jobs that run before it.

@@ -224,6 +224,7 @@ fn Kernel.due_request(self) -> Request? {
 // Lets time pass, while the running job computes or the processor is idle.
 pub fn Kernel.advance(edit self, ticks: Ticks) fails Refusal {
   claim never panics
+  claim terminates
   claim succeeds == (not (old self).is_start_due() and old @now + ticks <= max_ticks)
   claim @now == if succeeds { old @now + ticks } else { old @now }
 
@@ -251,6 +252,7 @@ pub fn Kernel.frame(self) -> edit [u8] fails Refusal {
 // stays within the need that it declared.
 pub fn Kernel.lock(edit self, resource: ResourceId, units: Size = 1) fails Refusal {
   claim never panics
+  claim terminates
   claim succeeds == (old self).may_ask_for(resource, units)
   claim if succeeds {
     @free_units(resource) == (old self).free_units(resource) - units
@@ -272,6 +274,7 @@ pub fn Kernel.lock(edit self, resource: ResourceId, units: Size = 1) fails Refus
 // Undoes the running job's latest lock that's still in force.
 pub fn Kernel.unlock(edit self) fails Refusal {
   claim never panics
+  claim terminates
   claim succeeds
     == (not (old self).is_start_due() and any hold in old @locks.holds { hold.job == @running() })
   claim if succeeds {
@@ -288,6 +291,7 @@ pub fn Kernel.unlock(edit self) fails Refusal {
 // Ends the running job, and takes its frame off the stack.
 pub fn Kernel.finish(edit self) -> ignorable Run fails Refusal {
   claim never panics
+  claim terminates
   claim succeeds
     == (not (old self).is_start_due()
       and (old self).running() is some(job)
