@@ -87,7 +87,7 @@ Call `dispatch` after a release, an unlock or a finish. While a start is due, `a
 A kernel takes its memory when it's made: the stack, and two words for each pair of a job and a resource. It only asks for more if there are more waiting releases than jobs, or more locks held than needs declared, not counting needs of 0 units. A copy of a kernel doesn't get that spare room, and grows as it's used.
 
 ## What's proved
-These hold for any declarations, and any sequence of calls on a `Kernel`.
+These hold for any declarations, and any sequence of calls on a `Kernel`, as long as memory doesn't run out.
 - **A started job never waits.** When the running job asks for units within its declared need, and no start is due, `lock` returns, succeeds and takes them from units that were free.
 - **An unlock undoes the latest lock,** even one of 0 units, and gives back just what that took. It succeeds whenever the running job holds a lock and no start is due. A job can't finish while it holds one.
 - **Jobs leave in reverse order.** `finish` removes the newest frame and no other, and no other call removes any.
@@ -97,7 +97,7 @@ These hold for any declarations, and any sequence of calls on a `Kernel`.
 - **A run's blocking time is exact.** It's the number of ticks since its release in which a job with a later deadline ran. Nobody is blocked unless the running job holds a lock.
 - **The deepest stack use is exact.** It's the most that the started jobs' declared frames have added up to at one time.
 - **No release is lost, and a call that's refused changes nothing.** A release stays in the queue until it starts.
-- **These calls never hang or panic:** `dispatch`, `advance`, `lock`, `unlock` and `finish`. `dispatch` never allocates or frees either.
+- **Declaring and scheduling never hang or panic.** That covers `add_resource`, `add_job`, `Kernel.new` and each call that changes a kernel, given numbers in their ranges and fewer than 2^63 releases and needs. `dispatch` never allocates or frees either.
 - **Declarations are recorded as they're given.** A job is only refused for a need that's undeclared, repeated or too large, or if the bound would pass its limit.
 
 The proofs stop at `Kernel` and `Declarations`. They say nothing about `Simulation` or its `Report`, or that a release will ever start, which is up to the jobs that run before it.

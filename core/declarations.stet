@@ -70,6 +70,8 @@ pub fn Declarations.new() -> Declarations { Declarations {} }
 
 // Declares a resource that has some interchangeable units. A mutex has one.
 pub fn Declarations.add_resource(edit self, name: Str, units: Size = 1) -> ResourceId {
+  claim never panics
+  claim terminates
   claim Int(result) == old @resources.size and @resources.size == old @resources.size + 1
   claim @resources[Int(result)].units == units and identical(@jobs, old @jobs)
   claim every r, resource in old @resources { @resources[r].units == resource.units }
@@ -87,6 +89,9 @@ pub fn Declarations.add_job(
   frame_size: Size,
   needs: [Need] = [],
 ) -> JobId fails DeclarationError {
+  claim never panics
+  claim terminates
+
   // It's only refused for a bad need, or if the bound would be too large.
   spec replaced = (old @largest_frames).get(deadline) else 0
   claim succeeds

@@ -119,6 +119,9 @@ Refusal is Shown {
 
 // Makes an idle kernel at time 0, with a stack of exactly `declared.stack_bound` bytes.
 pub fn Kernel.new(take declared: Declarations) -> Kernel {
+  // The sum counts the needs, which would fill any memory long before it could overflow.
+  claim never panics except [prelude.Slice.sum]
+  claim terminates
   claim identical(result.declared, declared) and result.now == 0 and result.deepest_stack() == 0
   claim result.stack.depth == 0 and result.queue.waiting().size == 0
 
@@ -130,6 +133,8 @@ pub fn Kernel.new(take declared: Declarations) -> Kernel {
 
 // Asks for the job to be run once, by its deadline from now. It may be released again before then.
 pub fn Kernel.release(edit self, job: JobId) fails Refusal {
+  claim never panics except [too_many_releases]
+  claim terminates
   claim succeeds == (0 <= Int(job) < @declared.jobs.size)
   claim if succeeds {
     any request in @queue.waiting() {
@@ -143,8 +148,11 @@ pub fn Kernel.release(edit self, job: JobId) fails Refusal {
   declaration = @declared.jobs.get(Int(job)) else fail :unknown_job
   deadline = @now + declaration.deadline
   @queue.add(Request { job, deadline, order: @release_count, blocker_ran: @blocker_ran(deadline) })
-  @release_count += 1
+  @release_count = @release_count.checked_add(1) else too_many_releases()
 }
+
+// At one release each nanosecond, it takes 292 years to get here.
+fn too_many_releases() -> never { panic("a kernel can't count 2^63 releases") }
 
 // Only one job can block a release: the highest on the stack with a later deadline. It can't finish
 // first, so it's on top when the release starts, and all that it has run in between is blocking
