@@ -73,8 +73,8 @@ pub fn Declarations.add_resource(edit self, name: Str, units: Size = 1) -> Resou
   claim never panics
   claim terminates
   claim Int(result) == old @resources.size and @resources.size == old @resources.size + 1
-  claim @resources[Int(result)].units == units and identical(@jobs, old @jobs)
-  claim every r, resource in old @resources { @resources[r].units == resource.units }
+  claim @resources[Int(result)].name == name and @resources[Int(result)].units == units
+  claim @keeps_resources_of(old self) and identical(@jobs, old @jobs)
 
   @resources.push(Resource { name, units, ceilings: Ceilings.new() })
   ResourceId(@resources.size - 1)
@@ -100,6 +100,7 @@ pub fn Declarations.add_job(
   claim if fails { identical(self, old self) }
   claim if succeeds {
     Int(result) == old @jobs.size
+      and @jobs[Int(result)].name == name
       and @jobs[Int(result)].deadline == deadline
       and @jobs[Int(result)].frame_size == frame_size
       and (every need in needs { @jobs[Int(result)].need(need.resource) == need.units })
@@ -108,8 +109,7 @@ pub fn Declarations.add_job(
 
   // What was declared before stays as it was.
   claim if succeeds { identical(@jobs, old @jobs + [@jobs[Int(result)]]) }
-  claim @resources.size == old @resources.size
-    and every r, resource in old @resources { @resources[r].units == resource.units }
+  claim @resources.size == old @resources.size and @keeps_resources_of(old self)
 
   job = Job { name, deadline, frame_size, needs: units_by_resource(@resources, needs) }
   largest = @largest_frames.get(deadline) else 0
@@ -146,6 +146,13 @@ fn units_by_resource(resources: [Resource], needs: [Need]) -> List<Size> fails D
 
 // The most units of a resource that the job may hold at one time.
 pub fn Job.need(self, resource: ResourceId) -> Size { @needs.get(Int(resource)) else 0 }
+
+// The resources that had been declared have the same names and units. Their ceilings may differ.
+spec fn Declarations.keeps_resources_of(self, before: Declarations) -> Bool {
+  before.resources.size <= @resources.size and every r, resource in before.resources {
+    @resources[r].name == resource.name and @resources[r].units == resource.units
+  }
+}
 
 // Each need is of a different resource, which has been declared and has that many units.
 spec fn are_valid(needs: [Need], resources: [Resource]) -> Bool {
