@@ -3,6 +3,7 @@
 ## Open questions about the spec
 - **Is the ready queue part of "admitting a start takes constant time"?** We take it that the whole of `dispatch` is: finding the earliest job, the ceiling test and making the frame. Releasing and finishing a job may take logarithmic time.
 - **What becomes of a job that's late, or is released again before it has finished?** The spec is silent. Nothing is dropped or killed: every release runs to its end, and lateness is reported.
+- **Should a fault end a simulation for good?** It only ends that call. If the caller carries on, the job is asked again for the action that was refused. But the release of an undeclared job is skipped, so the next `run` can return a report that shows no sign of it. The other choice is to repeat the fault on every later call.
 
 ## Rules that must always hold
 1. A job that has started never waits for a resource. Whatever it declared is free when it asks.

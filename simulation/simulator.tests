@@ -93,3 +93,24 @@ test "running out of clock is a fault, whether busy or idle" {
   expect outline([last], [[:compute(1)]]) fails Fault { job: some(_), reason: :clock_overflow, .. }
   expect outline([last], [[]]) fails Fault { job: none, reason: :clock_overflow, .. }
 }
+
+test "after a fault, a job is asked again for the action that was refused" {
+  var simulation = two_jobs([Arrival.once(slow, 0)])
+  script: List<Action> = [:compute(2), :unlock]
+  for _ in 0..2 {
+    expect simulation.run((_, step, edit _) => script[step]) fails Fault {
+      time: 2,
+      reason: :nothing_locked,
+      ..,
+    }
+  }
+
+  expect simulation.run((_, _, edit _) => :finish).job(slow).worst_response == 2
+}
+
+test "the release of an undeclared job is a fault once, and the others still run after it" {
+  arrivals = [Arrival.once(slow, 1), Arrival.once(JobId(2), 1), Arrival.once(fast, 1)]
+  var simulation = two_jobs(arrivals)
+  expect simulation.run((_, _, edit _) => :finish) fails Fault { time: 1, reason: :unknown_job, .. }
+  expect simulation.run((_, _, edit _) => :finish).jobs.map(job => job.runs) == [1, 1]
+}
