@@ -3,6 +3,8 @@
 ## Open questions about the spec
 - **Is the ready queue part of "admitting a start takes constant time"?** We take it that the whole of `dispatch` is: finding the earliest job, the ceiling test and making the frame. Releasing and finishing a job may take logarithmic time.
 - **What becomes of a job that's late, or is released again before it has finished?** The spec is silent. Nothing is dropped or killed: every release runs to its end, and lateness is reported.
+- **Has a job finished when all that it has left is to unlock?** We take it that it hasn't, so the jobs that it was blocking run first, and count toward its response. Say that its deadline is 10, it unlocks at tick 6, and a blocked job then runs for 5 ticks. It's reported as finishing at 11, and late. That only makes it late if one of those jobs is late too. The other choice is an action that unlocks and finishes in one step.
+- **May a kernel allocate once it's running?** The spec is silent, and `dispatch` never does. But `release` can in a backlog, `lock` can when a need is taken a unit at a time, and both can in a copy of a kernel. The other choice is to declare limits on waiting releases and held locks, and refuse calls past them.
 - **Should a fault end a simulation for good?** It only ends that call. If the caller carries on, the job is asked again for the action that was refused. But the release of an undeclared job is skipped, so the next `run` can return a report that shows no sign of it. The other choice is to repeat the fault on every later call.
 
 ## Rules that must always hold

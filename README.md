@@ -37,7 +37,7 @@ deepest stack use: 192 bytes, of a bound of 192
 ```
 
 - The function's third argument is the job's frame, where it can keep its own state. As on a real stack, a new frame holds whatever earlier jobs left there.
-- *Blocking* is the time that a release waits while a job with a later deadline runs. *Response* is the time from its release to its finish.
+- *Blocking* is the time that a release waits while a job with a later deadline runs. *Response* is the time from its release to its finish. A job whose last step is an unlock finishes after any jobs that it was blocking.
 - The *bound* is `declared.stack_bound`. It adds up the largest frame for each relative deadline, since jobs that share one can't preempt each other.
 - `run` goes on until every release has finished. To see them one at a time, call `next_run` instead.
 - If a job breaks a rule, such as by locking more than it declared, the call fails with a `Fault` that says which job, when and why.
@@ -84,7 +84,7 @@ fn main() {
 
 Call `dispatch` after a release, an unlock or a finish. While a start is due, `advance`, `lock`, `unlock` and `finish` fail with `:start_due`. A call that's refused changes nothing.
 
-A kernel takes its memory when it's made: the stack, and two words for each pair of a job and a resource. It only asks for more if there are more waiting releases than jobs, or more locks held than needs declared, not counting needs of 0 units. A copy of a kernel doesn't get that spare room, and grows as it's used.
+A kernel takes its memory when it's made: the stack, about 30 words for each job, 4 for each need, and 2 for each pair of a job and a resource. If the machine doesn't have that much, the program stops. A kernel only asks for more if there are more waiting releases than jobs, or more locks held than needs declared, not counting needs of 0 units. A need of several units counts once, so locking them one at a time can allocate. A copy of a kernel doesn't get that spare room, and grows as it's used.
 
 ## What's proved
 These hold for any declarations, and any sequence of calls on a `Kernel`, as long as memory doesn't run out.
@@ -100,7 +100,7 @@ These hold for any declarations, and any sequence of calls on a `Kernel`, as lon
 - **Declaring and scheduling never hang or panic.** That covers `add_resource`, `add_job`, `Kernel.new` and each call that changes a kernel, given numbers in their ranges and fewer than 2^63 releases and needs. `dispatch` never allocates or frees either.
 - **Declarations are recorded as they're given.** A job is only refused for a need that's undeclared, repeated or too large, or if the bound would pass its limit.
 
-The proofs stop at `Kernel` and `Declarations`. They say nothing about `Simulation` or its `Report`, or that a release will ever start, which is up to the jobs that run before it.
+The proofs stop at `Kernel` and `Declarations`. They say nothing about `Simulation`, its `Report` or a run's `is_late` and `response_time`, or that a release will ever start, which is up to the jobs that run before it.
 
 ## What's only tested
 - **A start takes constant time.** test/constant_start.sh counts the instructions that `dispatch` runs on each of its paths, in an unoptimized build. They have to be the same whether there are 2, 30 or 1,000 each of nested jobs, waiting releases, resources, locks and bytes in a frame. The script needs valgrind, and is skipped without it. The compiler also checks that `dispatch` leaves the queue's upkeep to the next release or finish.
@@ -109,7 +109,7 @@ The proofs stop at `Kernel` and `Declarations`. They say nothing about `Simulati
 - **The simulator is compared with a model that visits every tick.** That checks the order of events within a tick, each run, the report's totals after each run, and where a fault stops it.
 - The report's text and times near the clock's limit have examples worked by hand. Random workloads that pass Baker's schedulability test miss no deadline.
 
-Nothing checks the other calls' times in the table above. bench/main.stet times a start, with a reading of the clock, at about 35 ns for both 10 and 1,000 waiting jobs. For 100,000, whose tables outgrow the cache, it's 110 ns.
+Nothing checks the other calls' times in the table above, or the numbers of words that a kernel takes. bench/main.stet times a start, with a reading of the clock, at about 35 ns for both 10 and 1,000 waiting jobs. For 100,000, whose tables outgrow the cache, it's 110 ns.
 
 ## What's checked at run time
 A number that's out of its range, such as a negative size or time or a period of 0 in `Arrival.periodic`, panics at the call. So does an undeclared id that's given to `free_units` or `Report.job`. Ids are only numbers, so use them with the declarations that they came from.
