@@ -1,11 +1,7 @@
 # Notes
 
 ## Open questions about the spec
-- **Is the ready queue part of "admitting a start takes constant time"?** We take it that the whole of `dispatch` is: finding the earliest job, the ceiling test and making the frame. Releasing and finishing a job may take logarithmic time.
-- **What becomes of a job that's late, or is released again before it has finished?** The spec is silent. Nothing is dropped or killed: every release runs to its end, and lateness is reported.
-- **Has a job finished when all that it has left is to unlock?** We take it that it hasn't, so the jobs that it was blocking run first, and count toward its response. Say that its deadline is 10, it unlocks at tick 6, and a blocked job then runs for 5 ticks. It's reported as finishing at 11, and late. That only makes it late if one of those jobs is late too. The other choice is an action that unlocks and finishes in one step.
-- **May a kernel allocate once it's running?** The spec is silent, and `dispatch` never does. But `release` can in a backlog, `lock` can when a need is taken a unit at a time, and both can in a copy of a kernel. The other choice is to declare limits on waiting releases and held locks, and refuse calls past them.
-- **Should a fault end a simulation for good?** It only ends that call. If the caller carries on, the job is asked again for the action that was refused. But the release of an undeclared job is skipped, so the next `run` can return a report that shows no sign of it. The other choice is to repeat the fault on every later call.
+- **Does "existing programs work unchanged" cover a `match` that lists every reason?** Timing's refusals are new cases of `Refusal` and `DeclarationError`, so such a `match` needs arms for them, or an `else`, before it compiles again. The other choice is failure types of their own, but a `Fault` would still have to hold them.
 
 ## Rules that must always hold
 1. A job that has started never waits for a resource. Whatever it declared is free when it asks.
@@ -13,8 +9,11 @@
 3. A job that was preempted finds every byte of its frame as it left it.
 4. The stack never grows past the bound that's computed from the declarations.
 5. The earliest deadline runs first, and only the ceiling test may hold it back.
-6. Admitting a start takes the same time however many jobs and resources there are.
+6. Admitting a start takes the same time however many jobs and resources there are. That covers the whole of `dispatch`: finding the earliest job, the ceiling test and making the frame.
 7. The blocking times and the deepest stack use that are reported are what really happened.
+8. However the kernel is driven, no run's response exceeds its job's response bound, so a safe set is never late.
+9. Every kernel call keeps the time that README.md gives it, and a refused call changes nothing.
+10. The check always ends, and never panics. It decides 100 jobs within seconds, if their gaps and deadlines are from 1,000 to 1,000,000 and their load is at most 99%.
 
 ## Other rules that a user would notice
 - Equal deadlines run in the order of their releases, and never preempt each other.
@@ -22,6 +21,14 @@
 - A job that finishes exactly at its deadline isn't late. A deadline of 0 and a frame of 0 bytes are allowed.
 - A job may lock a resource again while it holds some, up to its need in all. A lock of 0 units still has to be unlocked.
 - A job is refused if it lists a resource twice, or needs more units than the resource has.
-- An unlock lets a blocked job start at once, even if all that the holder has left to do is finish.
+- An unlock isn't a finish. It lets a blocked job start at once, even if all that the holder has left to do is finish, and that job's time counts toward the holder's response.
+- Late and overlapping releases run to their end. Nothing is dropped or killed, and lateness is reported.
+- A running kernel may allocate, within the limits that README.md gives.
+- A fault ends only the call that it happens in, and the simulation can carry on.
 - In a simulation, a job that has started takes its actions at a tick, before that tick's releases arrive, until it computes for a tick or more or another job is due to start. No job starts until they all have, in the order in which the arrivals were listed.
 - The clock stops at `max_ticks` (2^62 - 1), and the stack bound can't be more than 2^48 bytes. Going past either is refused.
+- A job with timing is refused a release that's sooner than its gap after its last accepted one, and time can't pass beyond its work or any of its holds. The other reasons come first, then work, then hold.
+- Work and holds may be 0. A job may give a hold for a resource that it lists with 0 units, though a lock of 0 units never starts or prolongs a hold.
+- A bad need or too large a stack is reported before a bad hold. Of several bad holds, the first is reported.
+- In a simulation, the whole of a `compute` is put to the job's work and holds when it's asked for. One that breaks them and would also pass the clock's limit faults then, for the clock.
+- The check names the first job without timing even if the set is overloaded, or too large to decide.
