@@ -16,11 +16,14 @@ pub const max_ticks = ticks.max_ticks
 // Declaring a system.
 pub type Declarations = declarations.Declarations
 pub type DeclarationError = declarations.DeclarationError
+pub type Gap = declarations.Gap
+pub type HoldLimit = declarations.HoldLimit
 pub type Job = declarations.Job
 pub type JobId = declarations.JobId
 pub type Need = declarations.Need
 pub type Resource = declarations.Resource
 pub type ResourceId = declarations.ResourceId
+pub type Timing = declarations.Timing
 
 // Running it, one call at a time.
 pub type Kernel = kernel.Kernel

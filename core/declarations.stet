@@ -1,7 +1,7 @@
 // What a firmware author says about a system before it runs, and what follows from that.
 
 import ./ceilings { Ceilings, no_ceiling }
-import ./ticks { Ticks }
+import ./ticks { Ticks, max_ticks }
 
 // Jobs and resources are each numbered from 0, in the order in which they were declared.
 pub type JobId = distinct Int
@@ -9,6 +9,15 @@ pub type ResourceId = distinct Int
 
 // The most units of a resource that a job will hold at one time.
 pub data Need { resource: ResourceId, units: Size = 1 }
+
+// The fewest ticks between two releases of a job.
+pub type Gap = Int where 1 <= it <= max_ticks
+
+// The most ticks that a job computes at a stretch while it holds one or more units of a resource.
+pub data HoldLimit { resource: ResourceId, ticks: Ticks }
+
+// `work` is the most ticks that one run computes. A hold that's left out equals the work.
+pub data Timing { gap: Gap, work: Ticks, holds: List<HoldLimit> = [] }
 
 pub type Resource {
   pub readonly name: Text,
@@ -24,6 +33,11 @@ pub type Job {
   pub readonly frame_size: Size,
   // The units that it may hold of each resource that was declared before it.
   internal readonly needs: List<Size>,
+  // A job without timing has a gap of 0 and a work of `max_ticks`, which rule nothing out.
+  pub readonly gap: Ticks,
+  pub readonly work: Ticks,
+  // Its hold of each resource. This is empty if it has no timing.
+  holds: List<Ticks>,
 }
 
 pub type Declarations {
@@ -51,6 +65,9 @@ pub type DeclarationError =
   | repeated_need(ResourceId)
   | need_too_large(ResourceId)
   | stack_too_large
+  | hold_too_long(ResourceId)
+  | repeated_hold(ResourceId)
+  | hold_without_need(ResourceId)
 
 DeclarationError is Shown {
   fn text(self) -> Text {
@@ -59,6 +76,9 @@ DeclarationError is Shown {
       :repeated_need(id) => "the job lists resource {id} twice"
       :need_too_large(id) => "the job needs more units than resource {id} has"
       :stack_too_large => "the frames add up to more bytes than can be addressed"
+      :hold_too_long(id) => "the job's hold of resource {id} is longer than its work"
+      :repeated_hold(id) => "the job has two holds for resource {id}"
+      :hold_without_need(id) => "the job has a hold for resource {id}, which it doesn't list"
     }
   }
 }
@@ -81,22 +101,24 @@ pub fn Declarations.add_resource(edit self, name: Str, units: Size = 1) -> Resou
 }
 
 // Declares a job that has to finish within `deadline` ticks of each release, and that uses
-// `frame_size` bytes of the stack from its start to its finish.
+// `frame_size` bytes of the stack from its start to its finish. A kernel keeps it to its `timing`.
 pub fn Declarations.add_job(
   edit self,
   name: Str,
   deadline: Ticks,
   frame_size: Size,
   needs: [Need] = [],
+  timing: Timing? = none,
 ) -> JobId fails DeclarationError {
   claim never panics
   claim terminates
 
-  // It's only refused for a bad need, or if the bound would be too large.
+  // It's only refused for a bad need or hold, or if the bound would be too large.
   spec replaced = (old @largest_frames).get(deadline) else 0
   claim succeeds
     == (are_valid(needs, old @resources)
-      and old @stack_bound - replaced + frame_size <= max_stack_size)
+      and old @stack_bound - replaced + frame_size <= max_stack_size
+      and if timing is some(given) { has_valid_holds(given, needs) })
   claim if fails { identical(self, old self) }
   claim if succeeds {
     Int(result) == old @jobs.size
@@ -105,16 +127,24 @@ pub fn Declarations.add_job(
       and @jobs[Int(result)].frame_size == frame_size
       and (every need in needs { @jobs[Int(result)].need(need.resource) == need.units })
       and every r, units in @jobs[Int(result)].needs { units == 0 or is_listed(needs, r) }
+      and is_timed_as(@jobs[Int(result)], timing)
   }
 
   // What was declared before stays as it was.
   claim if succeeds { identical(@jobs, old @jobs + [@jobs[Int(result)]]) }
   claim @resources.size == old @resources.size and @keeps_resources_of(old self)
 
-  job = Job { name, deadline, frame_size, needs: units_by_resource(@resources, needs) }
+  needed = units_by_resource(@resources, needs)
   largest = @largest_frames.get(deadline) else 0
   growth = max(frame_size - largest, 0)
   if growth > max_stack_size - @stack_bound { fail :stack_too_large }
+
+  var job = Job { name, deadline, frame_size, needs: needed, gap: 0, work: max_ticks, holds: [] }
+  if timing is some(given) {
+    job.gap = given.gap
+    job.work = given.work
+    job.holds = holds_by_resource(@resources.size, needs, given)
+  }
 
   @largest_frames[deadline] = largest + growth
   @stack_bound += growth
@@ -144,8 +174,36 @@ fn units_by_resource(resources: [Resource], needs: [Need]) -> List<Size> fails D
   units
 }
 
+fn holds_by_resource(resource_count: Size, needs: [Need], timing: Timing) -> List<Ticks>
+    fails DeclarationError {
+  proved require every need in needs { 0 <= Int(need.resource) < resource_count }
+  claim succeeds == has_valid_holds(timing, needs)
+  claim if succeeds {
+    (every hold in timing.holds { result.get(Int(hold.resource)) == hold.ticks })
+      and every r, ticks in result { ticks == timing.work or has_hold(timing, r) }
+  }
+
+  var listed = Set<ResourceId>()
+  for need in needs { _ = listed.add(need.resource) }
+
+  var ticks = List<Ticks>.filled(resource_count, timing.work), given = Set<ResourceId>()
+  for hold in timing.holds {
+    if hold.ticks > timing.work { fail :hold_too_long(hold.resource) }
+    if not given.add(hold.resource) { fail :repeated_hold(hold.resource) }
+    if not listed.has(hold.resource) { fail :hold_without_need(hold.resource) }
+    ticks[Int(hold.resource)] = hold.ticks
+  }
+
+  ticks
+}
+
 // The most units of a resource that the job may hold at one time.
 pub fn Job.need(self, resource: ResourceId) -> Size { @needs.get(Int(resource)) else 0 }
+
+pub fn Job.has_timing(self) -> Bool { @gap > 0 }
+
+// The most ticks that the job may compute at a stretch while it holds some of a resource.
+pub fn Job.hold(self, resource: ResourceId) -> Ticks { @holds.get(Int(resource)) else @work }
 
 // The resources that had been declared have the same names and units. Their ceilings may differ.
 spec fn Declarations.keeps_resources_of(self, before: Declarations) -> Bool {
@@ -165,6 +223,30 @@ spec fn are_valid(needs: [Need], resources: [Resource]) -> Bool {
 
 spec fn is_listed(needs: [Need], resource: Int) -> Bool {
   any need in needs { Int(need.resource) == resource }
+}
+
+// Each hold is within the work, and is for a different one of the resources that the job lists.
+spec fn has_valid_holds(timing: Timing, needs: [Need]) -> Bool {
+  every i, hold in timing.holds {
+    hold.ticks <= timing.work
+      and is_listed(needs, Int(hold.resource))
+      and every j in 0..i { timing.holds[j].resource != hold.resource }
+  }
+}
+
+spec fn has_hold(timing: Timing, resource: Int) -> Bool {
+  any hold in timing.holds { Int(hold.resource) == resource }
+}
+
+spec fn is_timed_as(job: Job, timing: Timing?) -> Bool {
+  if timing is some(given) {
+    job.gap == given.gap
+      and job.work == given.work
+      and (every hold in given.holds { job.hold(hold.resource) == hold.ticks })
+      and every r: ResourceId { job.hold(r) == given.work or has_hold(given, Int(r)) }
+  } else {
+    job.gap == 0 and job.work == max_ticks and every r: ResourceId { job.hold(r) == max_ticks }
+  }
 }
 
 // Each of the job's needs can be met, and when one can't be met yet, the job fails the ceiling

@@ -47,3 +47,41 @@ test "a need that's unclear, or can never be met, is refused and changes nothing
   expect declared.jobs.is_empty() and declared.stack_bound == 0
   expect declared.resources[0].ceilings.at(0) == before.resources[0].ceilings.at(0)
 }
+
+test "a job's timing is recorded, and a hold that's left out equals the work" {
+  var declared = Declarations.new()
+  bus = declared.add_resource("bus")
+  radio = declared.add_resource("radio")
+  unused = declared.add_resource("unused")
+  needs = [Need { resource: bus }, Need { resource: radio }, Need { resource: unused, units: 0 }]
+  holds = [HoldLimit { resource: unused, ticks: 14 }, HoldLimit { resource: bus, ticks: 0 }]
+  _ = declared.add_job("log", 100, 8, needs, Timing { gap: 1000, work: 14, holds })
+  _ = declared.add_job("untimed", 100, 8, needs)
+
+  log = declared.jobs[0]
+  expect log.has_timing() and log.gap == 1000 and log.work == 14
+  expect [bus, radio, unused].map(id => log.hold(id)) == [0, 14, 14]
+  expect not declared.jobs[1].has_timing()
+}
+
+fn Declarations.add_holder(edit self, needs: [Need], holds: [HoldLimit], frame_size: Size = 8) {
+  _ = @add_job("holder", 9, frame_size, needs, Timing { gap: 9, work: 4, holds: copy holds })
+}
+
+test "a hold that's too long, repeated or not of a listed resource is refused and changes nothing" {
+  var declared = Declarations.new()
+  bus = declared.add_resource("bus")
+  _ = declared.add_resource("not listed")
+  needs = [Need { resource: bus }]
+  hold = HoldLimit { resource: bus, ticks: 4 }
+  stray = HoldLimit { ..hold, resource: ResourceId(each(-1, 1, 2)) }
+  ceiling = declared.resources[0].ceilings.at(0)
+
+  expect declared.add_holder(needs, [HoldLimit { ..hold, ticks: 5 }]) fails :hold_too_long(_)
+  expect declared.add_holder(needs, [hold, hold]) fails :repeated_hold(_)
+  expect declared.add_holder(needs, [hold, stray]) fails :hold_without_need(_)
+  expect declared.add_holder(needs[..] + needs, [stray]) fails :repeated_need(_)
+  expect declared.add_holder(needs, [stray], frame_size: (1 << 48) + 1) fails :stack_too_large
+  expect declared.jobs.is_empty() and declared.stack_bound == 0
+  expect declared.resources[0].ceilings.at(0) == ceiling
+}
