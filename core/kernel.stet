@@ -14,6 +14,8 @@ pub type Kernel {
   pub readonly declared: Declarations,
   pub readonly now: Ticks = 0,
   release_count: Int = 0,
+  // The first tick at which each job may be released again.
+  next_releases: List<Int>,
   queue: Queue,
   stack: Stack,
   locks: Locks,
@@ -27,6 +29,8 @@ pub type Kernel {
       and every other in @queue.waiting() { other.order != request.order or other == request }
   }
   claim @stack.bytes.size == @declared.stack_bound and @stack.slots.size == @declared.jobs.size
+  claim @next_releases.size == @declared.jobs.size
+  claim every j, next in @next_releases { next <= @now + @declared.jobs[j].gap }
   claim every frame in @stack.frames() { is_as_declared(frame, @declared, @now) }
   claim is_nested(@stack.frames(), @declared)
   // A request that's earlier than a started job came after it, so its relative deadline is shorter.
@@ -69,6 +73,7 @@ pub type Kernel {
   claim every pub method except [frame, release, dispatch] {
     is_permutation(@queue.waiting(), (old @queue).waiting())
   }
+  claim every pub method except [frame, release] { @next_releases == old @next_releases }
   claim every pub method except [frame, lock, unlock] { @locks.holds == old @locks.holds }
   claim every pub method except [frame, advance] { @now == old @now and @timeline == old @timeline }
   // The deepest use starts at 0, so it's always the most that has been in use after any call.
@@ -101,6 +106,7 @@ pub type Refusal =
   | nothing_locked
   | still_locked
   | clock_overflow
+  | too_soon
 
 Refusal is Shown {
   fn text(self) -> Text {
@@ -113,6 +119,7 @@ Refusal is Shown {
       :nothing_locked => "the job has nothing to unlock"
       :still_locked => "the job can't finish while it holds a resource"
       :clock_overflow => "the clock can't count that far"
+      :too_soon => "the job was last released less than its gap ago"
     }
   }
 }
@@ -124,18 +131,27 @@ pub fn Kernel.new(take declared: Declarations) -> Kernel {
   claim terminates
   claim identical(result.declared, declared) and result.now == 0 and result.deepest_stack() == 0
   claim result.stack.depth == 0 and result.queue.waiting().size == 0
+  claim every next in result.next_releases { next == 0 }
 
   queue = Queue.new(declared.jobs.size)
   stack = Stack.new(declared.stack_bound, declared.jobs.size)
   locks = Locks.new(declared)
-  Kernel { declared, queue, stack, locks }
+  next_releases = List.filled(declared.jobs.size, 0)
+  Kernel { declared, next_releases, queue, stack, locks }
 }
 
-// Asks for the job to be run once, by its deadline from now. It may be released again before then.
+// Asks for the job to be run once, by its deadline from now. It may be released again before then,
+// once its gap has passed.
 pub fn Kernel.release(edit self, job: JobId) fails Refusal {
   claim never panics except [too_many_releases]
   claim terminates
-  claim succeeds == (0 <= Int(job) < @declared.jobs.size)
+  claim succeeds == (0 <= Int(job) < @declared.jobs.size and @now >= (old @next_releases)[Int(job)])
+  claim if succeeds {
+    every j, next in @next_releases {
+      next == if j == Int(job) { @now + @declared.jobs[j].gap } else { (old @next_releases)[j] }
+    }
+  }
+
   claim if succeeds {
     any request in @queue.waiting() {
       request.job == job
@@ -146,6 +162,8 @@ pub fn Kernel.release(edit self, job: JobId) fails Refusal {
   }
 
   declaration = @declared.jobs.get(Int(job)) else fail :unknown_job
+  if @now < @next_releases[Int(job)] { fail :too_soon }
+  @next_releases[Int(job)] = @now + declaration.gap
   deadline = @now + declaration.deadline
   @queue.add(Request { job, deadline, order: @release_count, blocker_ran: @blocker_ran(deadline) })
   @release_count = @release_count.checked_add(1) else too_many_releases()

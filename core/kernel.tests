@@ -1,4 +1,4 @@
-import ./declarations { Need }
+import ./declarations { HoldLimit, Need, Timing }
 
 const slow = JobId(0)
 const medium = JobId(1)
@@ -245,4 +245,43 @@ test "thousands of jobs can nest, each with a share of a huge pool" {
     kernel.unlock()
     expect kernel.finish().job == JobId(job)
   }
+}
+
+const motor = JobId(0)
+const log = JobId(1)
+
+fn motor_and_log() -> Kernel {
+  var declared = Declarations.new()
+  needs = [Need { resource: declared.add_resource("bus") }]
+  _ = declared.add_job("motor", 10, 8, needs, Timing { gap: 10, work: 2 })
+  holds: List<HoldLimit> = [HoldLimit { resource: bus, ticks: 5 }]
+  _ = declared.add_job("log", 100, 8, needs, Timing { gap: 1000, work: 14, holds })
+  Kernel.new(declared)
+}
+
+test "a release has to come a gap after the last one that was accepted" {
+  var kernel = motor_and_log()
+  kernel.advance(14)
+  kernel.start(motor)
+  expect kernel.release(motor) fails :too_soon
+  kernel.finish()
+  kernel.advance(9)
+  expect kernel.release(motor) fails :too_soon
+  expect kernel.dispatch() is none
+
+  kernel.advance(1)
+  kernel.start(motor)
+  expect kernel.now == 24
+}
+
+test "the longest gap can be counted from the clock's last tick" {
+  var declared = Declarations.new()
+  job = declared.add_job("rare", 1, 0, timing: Timing { gap: max_ticks, work: 0 })
+  var kernel = Kernel.new(declared)
+  kernel.release(job)
+  kernel.dispatch()
+  kernel.finish()
+  kernel.advance(max_ticks)
+  kernel.release(job)
+  expect kernel.release(job) fails :too_soon
 }

@@ -2,17 +2,10 @@
 
 import onestack { JobId, Kernel, Refusal, ResourceId }
 import random
-import ./policy { Instance, Model, declarations_for, random_model }
+import ./policy { Instance, Model, declarations_for, random_model, random_timed_model }
 
 fn release(edit model: Model, edit kernel: Kernel, job: Int) {
-  if not 0 <= job < model.jobs.size {
-    expect kernel.release(JobId(job)) fails :unknown_job
-    return
-  }
-
-  kernel.release(JobId(job))
-  deadline = model.now + model.jobs[job].deadline
-  model.waiting.push(Instance { job, released: model.now, deadline })
+  expect refusal_of(() => kernel.release(JobId(job))) == model.release(job)
 }
 
 fn dispatch(edit model: Model, edit kernel: Kernel) {
@@ -125,9 +118,8 @@ fn random_id(edit rng: random.Rng, count: Int) -> Int {
   if count == 0 or rng.below(16) == 0 { [-1, count][rng.below(2)] } else { rng.below(count) }
 }
 
-test "the kernel agrees with the model, call by call" (seed: u64) {
-  var rng = random.new(seed)
-  var model = random_model(edit rng)
+fn expect_agreement(edit rng: random.Rng, take start: Model) {
+  var model = start
   var kernel = Kernel.new(declarations_for(model))
   for _ in 0..600 {
     match rng.below(16) {
@@ -148,4 +140,16 @@ test "the kernel agrees with the model, call by call" (seed: u64) {
 
     expect_same_state(model, kernel)
   }
+}
+
+test "the kernel agrees with the model, call by call" (seed: u64) {
+  var rng = random.new(seed)
+  model = random_model(edit rng)
+  expect_agreement(edit rng, model)
+}
+
+test "they also agree when jobs have timing" (seed: u64) {
+  var rng = random.new(seed)
+  model = random_timed_model(edit rng)
+  expect_agreement(edit rng, model)
 }

@@ -1,10 +1,10 @@
 // A slow model of the stack resource policy, which shares no code with the kernel. It works
 // everything out again each time, and gives each job a frame of its own.
 
-import onestack { Declarations, JobId, Need, Refusal, ResourceId, Run }
+import onestack { Declarations, HoldLimit, JobId, Need, Refusal, ResourceId, Run, Timing }
 import random
 
-pub data ModelJob { deadline: Int, frame_size: Size, needs: List<Size> }
+pub data ModelJob { deadline: Int, frame_size: Size, needs: List<Size>, timing: Timing? = none }
 
 pub data Instance {
   job: Int,
@@ -27,6 +27,8 @@ pub data Model {
   started: List<Instance> = [],
   section_count: Int = 0,
   deepest: Int = 0,
+  // The tick of each job's last release that was accepted.
+  last_releases: Map<Int, Int> = Map(),
 }
 
 pub fn Instance.held(self, resource: Int) -> Int {
@@ -72,6 +74,18 @@ pub fn Model.refusal_to_act(self) -> Refusal? {
   if @due() is not none { :start_due } else if @started.is_empty() { :idle } else { none }
 }
 
+// Releases a job, or says why it can't be released.
+pub fn Model.release(edit self, job: Int) -> Refusal? {
+  declared = @jobs.get(job) else return :unknown_job
+  if declared.timing is some(timing) and @last_releases.get(job) is some(last) {
+    if @now - last < timing.gap { return :too_soon }
+  }
+
+  @last_releases[job] = @now
+  @waiting.push(Instance { job, released: @now, deadline: @now + declared.deadline })
+  none
+}
+
 // Few deadlines and units, so that ties and shortages are common.
 pub fn random_model(edit rng: random.Rng) -> Model {
   units = List<Size>.filled_by(rng.below(4), _ => rng.below(5))
@@ -84,13 +98,40 @@ pub fn random_model(edit rng: random.Rng) -> Model {
   Model { units, jobs }
 }
 
+// Some of the resources are left without a hold.
+pub fn random_timing(edit rng: random.Rng, resource_count: Size, gap: Int, work: Int) -> Timing {
+  var holds = List<HoldLimit>()
+  for resource in 0..resource_count {
+    hold = HoldLimit { resource: ResourceId(resource), ticks: rng.below(work + 1) }
+    if rng.below(4) > 0 { holds.push(hold) }
+  }
+
+  rng.shuffle(edit holds)
+  Timing { gap, work, holds }
+}
+
+// Most of the jobs have timing, which a random workload will often break.
+pub fn random_timed_model(edit rng: random.Rng) -> Model {
+  var model = random_model(edit rng)
+  resource_count = model.units.size
+  for edit job in model.jobs {
+    gap = 1 + rng.below(12)
+    work = rng.below(14)
+    if rng.below(5) > 0 {
+      job.timing = random_timing(edit rng, resource_count, gap, work)
+    }
+  }
+
+  model
+}
+
 pub fn declarations_for(model: Model) -> Declarations {
   var declared = Declarations.new()
   for units in model.units { _ = declared.add_resource("resource", units) }
   for job in model.jobs {
     needs =
       List.filled_by(job.needs.size, i => Need { resource: ResourceId(i), units: job.needs[i] })
-    _ = declared.add_job("job", job.deadline, job.frame_size, needs)
+    _ = declared.add_job("job", job.deadline, job.frame_size, needs, job.timing)
   }
 
   declared
