@@ -107,6 +107,8 @@ pub type Refusal =
   | still_locked
   | clock_overflow
   | too_soon
+  | beyond_work
+  | beyond_hold
 
 Refusal is Shown {
   fn text(self) -> Text {
@@ -120,6 +122,8 @@ Refusal is Shown {
       :still_locked => "the job can't finish while it holds a resource"
       :clock_overflow => "the clock can't count that far"
       :too_soon => "the job was last released less than its gap ago"
+      :beyond_work => "the job would compute for longer than its work"
+      :beyond_hold => "the job would hold a resource for longer than it declared"
     }
   }
 }
@@ -251,7 +255,11 @@ fn Kernel.due_request(self) -> Request? {
 pub fn Kernel.advance(edit self, ticks: Ticks) fails Refusal {
   claim never panics
   claim terminates
-  claim succeeds == (not (old self).is_start_due() and old @now + ticks <= max_ticks)
+  claim succeeds
+    == (not (old self).is_start_due()
+      and old @now + ticks <= max_ticks
+      and (old self).keeps_to_work(ticks)
+      and (old self).keeps_to_holds(ticks))
   claim @now == if succeeds { old @now + ticks } else { old @now }
 
   // Time only passes with an earlier deadline waiting if the running job is in a critical section.
@@ -262,9 +270,19 @@ pub fn Kernel.advance(edit self, ticks: Ticks) fails Refusal {
   if @is_start_due() { fail :start_due }
   proof nothing_is_blocked(self)
   if ticks > max_ticks - @now { fail :clock_overflow }
+  if @overrun(ticks) is some(reason) { fail reason }
   @now += ticks
   @timeline = proof_only(extended(@timeline, @stack.top()?.request.deadline, ticks))
   @stack.run_for(ticks)
+}
+
+// Which part of its timing the running job would break, if it computed for this many more ticks.
+pub fn Kernel.overrun(self, ticks: Ticks) -> Refusal? {
+  top = try @stack.top()
+  job = @declared.jobs[Int(top.request.job)]
+  if not job.has_timing() { return none }
+  if top.ran + ticks > job.work { return :beyond_work }
+  if top.ran + ticks > @locks.run_limit(top.request.job) { :beyond_hold } else { none }
 }
 
 // The running job's frame, to read or write in place. As on a real stack, a new frame holds
@@ -294,7 +312,7 @@ pub fn Kernel.lock(edit self, resource: ResourceId, units: Size = 1) fails Refus
   need = @declared.jobs[Int(job)].need(resource)
   if units > need - @locks.held(job, resource) { fail :beyond_need }
   proof rest_of_need_is_free(@locks, @declared, job, resource)
-  @locks.acquire(@declared, job, resource, units)
+  @locks.acquire(@declared, job, resource, units, @stack.slots[@stack.depth - 1].ran)
 }
 
 // Undoes the running job's latest lock that's still in force.
@@ -400,6 +418,20 @@ spec fn Kernel.may_ask_for(self, resource: ResourceId, units: Int) -> Bool {
     and 0 <= Int(resource) < @declared.resources.size
     and @running() is some(job)
     and held_by(@locks.holds, job, Int(resource)) + units <= @declared.jobs[Int(job)].need(resource)
+}
+
+// If a job is running, these ticks would keep it within its work.
+spec fn Kernel.keeps_to_work(self, ticks: Int) -> Bool {
+  if @stack.top() is some(top) { top.ran + ticks <= @declared.jobs[Int(top.request.job)].work }
+}
+
+// They'd also keep it within its hold, counting from each of its locks that took any units.
+spec fn Kernel.keeps_to_holds(self, ticks: Int) -> Bool {
+  every hold in @locks.holds {
+    if @stack.top() is some(top) and hold.job == top.request.job and hold.units > 0 {
+      top.ran + ticks - hold.since <= @declared.jobs[Int(hold.job)].hold(hold.resource)
+    }
+  }
 }
 
 // The lowest `depth` frames belong to the same releases as before, and have the same bytes.

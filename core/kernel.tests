@@ -285,3 +285,83 @@ test "the longest gap can be counted from the clock's last tick" {
   kernel.release(job)
   expect kernel.release(job) fails :too_soon
 }
+
+test "time can't pass beyond a hold or the work, and a new lock starts a new stretch" {
+  var kernel = motor_and_log()
+  kernel.start(log)
+  kernel.lock(bus)
+  expect kernel.advance(6) fails :beyond_hold
+  expect kernel.now == 0
+  kernel.advance(5)
+  kernel.unlock()
+  kernel.lock(bus)
+  kernel.advance(5)
+  kernel.unlock()
+  expect kernel.advance(5) fails :beyond_work
+  kernel.advance(4)
+  expect kernel.finish().finished == 14
+}
+
+test "the older reasons come first, then work, then hold" {
+  var kernel = motor_and_log()
+  kernel.advance(1)
+  kernel.start(log)
+  kernel.lock(bus)
+  expect kernel.advance(max_ticks) fails :clock_overflow
+  expect kernel.advance(15) fails :beyond_work
+  expect kernel.advance(14) fails :beyond_hold
+  kernel.unlock()
+  kernel.release(motor)
+  expect kernel.advance(15) fails :start_due
+}
+
+// slow may hold the bus for 2 ticks and the buffers for 5, and medium, which has no timing, can
+// preempt it.
+fn timed_holder() -> Kernel {
+  var declared = Declarations.new()
+  _ = declared.add_resource("bus")
+  _ = declared.add_resource("buffers", 3)
+  needs = [Need { resource: bus }, Need { resource: buffers, units: 3 }]
+  holds: List<HoldLimit> = [
+    HoldLimit { resource: bus, ticks: 2 },
+    HoldLimit { resource: buffers, ticks: 5 },
+  ]
+  _ = declared.add_job("slow", 100, 0, needs, Timing { gap: 100, work: 10, holds })
+  _ = declared.add_job("medium", 50, 0)
+  var kernel = Kernel.new(declared)
+  kernel.start(slow)
+  kernel
+}
+
+test "a hold runs from the first unit to the last, through any nested locks" {
+  var kernel = timed_holder()
+  kernel.lock(buffers, 0)  // This holds nothing, so it doesn't start the stretch.
+  kernel.advance(2)
+  kernel.lock(buffers)
+  kernel.lock(bus)
+  expect kernel.advance(3) fails :beyond_hold
+  kernel.advance(2)
+  kernel.unlock()
+  kernel.advance(2)
+  kernel.lock(each(bus, buffers), each(0, 1))
+  expect kernel.advance(2) fails :beyond_hold
+  kernel.advance(1)
+  kernel.unlock()
+  expect kernel.advance(1) fails :beyond_hold
+  kernel.unlock()
+  kernel.advance(3)
+}
+
+test "time spent preempted counts toward neither work nor holds" {
+  var kernel = timed_holder()
+  kernel.lock(bus)
+  kernel.advance(1)
+  kernel.start(medium)
+  kernel.advance(1000)
+  kernel.finish()
+  expect kernel.advance(2) fails :beyond_hold
+  kernel.advance(1)
+  kernel.unlock()
+  expect kernel.advance(9) fails :beyond_work
+  kernel.advance(8)
+}

@@ -2,9 +2,20 @@
 
 import ./ceilings { no_ceiling }
 import ./declarations { Declarations, JobId, ResourceId }
+import ./ticks { Ticks, max_ticks }
 
 // `ceiling` is the system ceiling while this is the newest hold, so an unlock has nothing to redo.
-pub data Hold { job: JobId, resource: ResourceId, units: Size, ceiling: Int }
+pub data Hold {
+  job: JobId,
+  resource: ResourceId,
+  units: Size,
+  ceiling: Int,
+  // The most that the job's run may have computed in all, by this hold and its older ones. So
+  // `advance` only has to look at the newest.
+  run_limit: Ticks,
+  // How long the run had computed when it made this hold.
+  since: ProofOnly<Int>,
+}
 
 pub type Locks {
   // The units that nobody holds, by resource.
@@ -40,12 +51,19 @@ pub fn Locks.ceiling(self) -> Int { @holds.last()?.ceiling else no_ceiling }
 // The job that made the newest hold.
 pub fn Locks.last_holder(self) -> JobId? { @holds.last()?.job }
 
+// The most that the running job may have computed in all, for as long as it holds what it does.
+pub fn Locks.run_limit(self, job: JobId) -> Ticks {
+  if @holds.last() is some(hold) and hold.job == job { hold.run_limit } else { max_ticks }
+}
+
+// `ran` is how long the job's run has computed so far.
 pub fn Locks.acquire(
   edit self,
   declared: Declarations,
   job: JobId,
   resource: ResourceId,
   units: Size,
+  ran: Ticks,
 ) {
   require units <= @free(resource)
   proved require @is_sound(declared), 0 <= Int(job) < declared.jobs.size
@@ -57,9 +75,16 @@ pub fn Locks.acquire(
 
   free = @free(resource) - units
   ceiling = min(@ceiling(), declared.resources[Int(resource)].ceilings.at(free))
+
+  // More of a resource that it holds already can't raise the limit, so the stretch goes on.
+  var run_limit = @run_limit(job)
+  if units > 0 {
+    run_limit = min(run_limit, ran + declared.jobs[Int(job)].hold(resource))
+  }
+
   @free_units[Int(resource)] = free
   @held_units[Int(job)][Int(resource)] += units
-  @holds.push(Hold { job, resource, units, ceiling })
+  @holds.push(Hold { job, resource, units, ceiling, run_limit, since: proof_only(ran) })
 }
 
 // Gives back the newest hold.

@@ -26,9 +26,15 @@ fn advance(edit model: Model, edit kernel: Kernel, ticks: Size) {
     return
   }
 
+  if model.overrun(ticks) is some(reason) {
+    expect refusal_of(() => kernel.advance(ticks)) == reason
+    return
+  }
+
   kernel.advance(ticks)
   model.now += ticks
-  running = model.started.last() else return
+  edit running = model.started.last() else return
+  running.compute(ticks)
   for edit instance in model.waiting {
     if instance.deadline < running.deadline {
       instance.blocked += ticks
@@ -72,7 +78,7 @@ fn unlock(edit model: Model, edit kernel: Kernel) {
   refusal = refusal_of(() => kernel.unlock())
   if model.refusal_to_act() is some(reason) {
     expect refusal == reason
-  } else if model.started[model.started.size - 1].locks.pop() is none {
+  } else if not model.started[model.started.size - 1].unlock() {
     expect refusal == :nothing_locked
   } else {
     expect refusal is none

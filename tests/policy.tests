@@ -17,6 +17,9 @@ pub data Instance {
   section: Int = 0,
   locks: List<(Int, Int)> = [],
   frame: List<u8> = [],
+  computed: Int = 0,
+  // For each resource that it holds, the ticks that it has computed since it last held none.
+  stretches: Map<Int, Int> = Map(),
 }
 
 pub data Model {
@@ -33,6 +36,24 @@ pub data Model {
 
 pub fn Instance.held(self, resource: Int) -> Int {
   @locks.sum(((locked, units)) => if locked == resource { units } else { 0 })
+}
+
+pub fn Instance.compute(edit self, ticks: Int) {
+  @computed += ticks
+  for resource in Set.of(@locks.map(lock => lock.0)) {
+    if @held(resource) > 0 { @stretches.get_or_insert(resource, 0) += ticks }
+  }
+}
+
+// Returns false if it has nothing to unlock.
+pub fn Instance.unlock(edit self) -> Bool {
+  (resource, _) = @locks.pop() else return false
+  if @held(resource) == 0 { _ = @stretches.swap_remove(resource) }
+  true
+}
+
+pub fn hold_of(timing: Timing, resource: Int) -> Int {
+  timing.holds.first_where(hold => Int(hold.resource) == resource)?.ticks else timing.work
 }
 
 pub fn Instance.run(self, finished: Int) -> Run {
@@ -72,6 +93,19 @@ pub fn Model.due(self) -> Int? {
 
 pub fn Model.refusal_to_act(self) -> Refusal? {
   if @due() is not none { :start_due } else if @started.is_empty() { :idle } else { none }
+}
+
+// Tries the ticks on a copy of the running job, to see whether they'd break its timing.
+pub fn Model.overrun(self, ticks: Int) -> Refusal? {
+  var running = copy try @started.last()
+  timing = try @jobs[running.job].timing
+  running.compute(ticks)
+  if running.computed > timing.work { return :beyond_work }
+  for resource, stretch in running.stretches {
+    if stretch > hold_of(timing, resource) { return :beyond_hold }
+  }
+
+  none
 }
 
 // Releases a job, or says why it can't be released.
