@@ -97,7 +97,12 @@ fn Simulation.continue_job(edit self, job: JobId, body: fn(JobId, Int, edit [u8]
   }
 
   match body(job, progress.step, edit @kernel.frame()) {
-    :compute(ticks) => progress.ticks_left = ticks
+    :compute(ticks) => {
+      // An overrun faults now, and not partway through, where a release may have split it. The
+      // kernel is sure to refuse this call, and chooses the reason.
+      if @kernel.overrun(ticks) is not none { @kernel.advance(ticks) }
+      progress.ticks_left = ticks
+    }
     :lock(resource, units) => @kernel.lock(resource, units)
     :unlock => @kernel.unlock()
     :finish => {

@@ -3,7 +3,7 @@
 
 import onestack { Action, Arrival, Fault, JobId, JobReport, Report, ResourceId, Run, Simulation }
 import random
-import ./policy { Instance, Model, ModelJob, declarations_for, random_model }
+import ./policy { Instance, Model, ModelJob, declarations_for, random_model, random_timed_model }
 
 // What an onlooker sees: a job is asked for its next action, a run ends, or a fault stops it all.
 type Event = asked(Int, Int) | finished(Run, Report) | stopped(Fault)
@@ -38,10 +38,7 @@ fn Ticker.play(edit self, arrivals: [Arrival]) fails Fault {
 fn Ticker.can_act(self) -> Bool { @model.due() is none and @places.last() is some((_, 0)) }
 
 fn Ticker.release(edit self, job: JobId) fails Fault {
-  declared = @model.jobs.get(Int(job))
-    else fail Fault { time: @model.now, job, reason: :unknown_job }
-  deadline = @model.now + declared.deadline
-  @model.waiting.push(Instance { job: Int(job), released: @model.now, deadline })
+  if @model.release(Int(job)) is some(reason) { fail Fault { time: @model.now, job, reason } }
 }
 
 fn Ticker.start(edit self, at: Int) {
@@ -59,14 +56,17 @@ fn Ticker.act(edit self) fails Fault {
   @events.push(:asked(running.job, step))
   @places[top].0 += 1
   match @scripts[running.job].get(step) else :finish {
-    :compute(ticks) => @places[top].1 = ticks
+    :compute(ticks) => {
+      if @model.overrun(ticks) is some(reason) { fail Fault { ..fault, reason } }
+      @places[top].1 = ticks
+    }
     :lock(resource, units) => {
       need = @model.jobs[running.job].needs.get(Int(resource))
         else fail Fault { ..fault, reason: :unknown_resource }
       if running.held(Int(resource)) + units > need { fail fault }
       @model.started[top].locks.push((Int(resource), units))
     }
-    :unlock => if @model.started[top].locks.pop() is none {
+    :unlock => if not @model.started[top].unlock() {
       fail Fault { ..fault, reason: :nothing_locked }
     }
     :finish => {
@@ -85,7 +85,8 @@ fn Ticker.finish(edit self) {
 
 fn Ticker.pass_tick(edit self) {
   @model.now += 1
-  running = @model.started.last() else return
+  edit running = @model.started.last() else return
+  running.compute(1)
   @places[@places.size - 1].1 -= 1
   for edit instance in @model.waiting {
     if instance.deadline < running.deadline { instance.blocked += 1 }
@@ -207,4 +208,13 @@ test "they also agree on where a workload that breaks a rule stops" (seed: u64) 
   // Now and then, the arrivals can also name a job that hasn't been declared.
   job_count = model.jobs.size + Int(rng.below(4) == 0)
   expect_agreement(model, random_arrivals(edit rng, job_count), scripts)
+}
+
+test "they also agree when jobs have timing, whether or not they keep to it" (seed: u64) {
+  var rng = random.new(seed)
+  for _ in 0..10 {
+    model = random_timed_model(edit rng)
+    scripts = model.jobs.map(job => random_script(edit rng, job))
+    expect_agreement(model, random_arrivals(edit rng, model.jobs.size), scripts)
+  }
 }
