@@ -1,0 +1,37 @@
+import ../core/declarations { Timing }
+
+// Each job is a deadline, a gap and a work. Each result is a window's length and its spare.
+fn tightest(jobs: [(Int, Int, Int)], tries: Int = 1000) -> List<(Int, i128)> {
+  var declared = Declarations.new()
+  for (deadline, gap, work) in jobs {
+    _ = declared.add_job("job", deadline, 0, timing: Timing { gap, work })
+  }
+
+  tightest_windows(declared, tries).map(window => (window.length, window.spare()))
+}
+
+test "each range has its tightest window, which needn't be at its start" {
+  expect tightest([(7, 4, 3), (10, 40, 5)]) == [(0, 0), (7, 4), (11, 0)]
+  expect tightest([(0, 4, 3)]) == [(0, -3)]
+  expect tightest([]) == [(0, 0)]
+}
+
+test "of windows that are equally tight, the shortest is found" {
+  expect tightest([(2, 2, 1), (3, 3, 1), (6, 6, 1)]) == [(0, 0), (2, 1), (3, 1), (6, 0)]
+  expect tightest([(5, 3, 3), (100, 1, 0)]) == [(0, 0), (5, 2), (101, 2)]
+}
+
+test "a short gap beside a very long one takes few tries" {
+  long = 1 << 60
+  expect tightest([(2, 2, 1), (long, long, long / 4)], tries: 200)
+    == [(0, 0), (2, 1), (long, long / 4)]
+}
+
+test "the search gives up when it's out of tries, or the processor stays busy for too long" {
+  full = [(202, 202, 101), (206, 206, 103)]
+  expect tightest(full).last() == (2 * 101 * 103, 0)
+  expect tightest(full, tries: each(-1, 0, 300)) fails TooHard {}
+
+  half = max_ticks / 2
+  expect tightest([(1, 2 * half, half), (1, 2 * half - 2, half - 1)]) fails TooHard {}
+}
