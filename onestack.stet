@@ -3,6 +3,7 @@
 
 pub module
 
+import ./analysis/analysis
 import ./core/declarations
 import ./core/kernel
 import ./core/ticks
@@ -37,3 +38,10 @@ pub type Fault = simulator.Fault
 pub type JobReport = report.JobReport
 pub type Report = report.Report
 pub type Simulation = simulator.Simulation
+
+// Checking whether a deadline can ever be missed.
+pub type Analysis = analysis.Analysis
+pub type Blocker = analysis.Blocker
+pub type JobAnalysis = analysis.JobAnalysis
+pub type MissingTiming = analysis.MissingTiming
+pub type Verdict = analysis.Verdict

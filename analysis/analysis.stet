@@ -1,0 +1,93 @@
+// Says, from the declarations alone, whether a deadline can ever be missed.
+
+import ../core/declarations { Declarations, Job, JobId, ResourceId }
+import ../core/ticks { Ticks }
+import ./load { is_overloaded }
+import ./windows { Window, tightest_windows }
+
+pub type Verdict = safe | may_be_late | overloaded | undecided
+
+// The jobs are in the order of their declarations. There are none if the verdict is `overloaded` or
+// `undecided`.
+pub data Analysis { verdict: Verdict, jobs: List<JobAnalysis> = [] }
+
+// A job's figures, which are those of its tightest window. A demand can be more than an Int holds.
+pub data JobAnalysis {
+  name: Text,
+  deadline: Ticks,
+  spare: i128,
+  // No run takes longer than this from its release to its finish.
+  response_bound: i128,
+  window: Int,
+  demand: i128,
+  blocking: Ticks,
+  // This is none if the blocking is 0.
+  blocker: Blocker?,
+}
+
+pub data Blocker { job: JobId, job_name: Text, resource: ResourceId, resource_name: Text }
+
+// The first job that was declared without timing.
+pub data MissingTiming { job: JobId, name: Text }
+
+MissingTiming is Shown {
+  fn text(self) -> Text { "job {@job} ({@name}) has no timing" }
+}
+
+// The load and the blocking take time that grows with the square of the number of jobs.
+const max_jobs = 1000
+
+// Trying a window takes a step for each job, but no fewer than this. So a small set that's too hard
+// is given up on sooner.
+const min_steps_per_window = 100
+
+// README.md shows that this is enough for any 100 jobs in the range that it promises.
+const default_max_steps = 2_100_000_000
+
+// Bounds each job's response, for every pattern of releases that the declarations allow. The
+// verdict is `undecided` if that would take more than `max_steps`.
+pub fn Analysis.of(declared: Declarations, max_steps: Int = default_max_steps) -> Analysis
+    fails MissingTiming {
+  if declared.jobs.find_where(job => not job.has_timing()) is some(j) {
+    fail MissingTiming { job: JobId(j), name: declared.jobs[j].name }
+  }
+
+  if declared.jobs.size > max_jobs { return Analysis { verdict: :undecided } }
+  if is_overloaded(declared.jobs) { return Analysis { verdict: :overloaded } }
+
+  tries = max_steps / max(declared.jobs.size, min_steps_per_window)
+  windows = tightest_windows(declared, tries) catch _ { return Analysis { verdict: :undecided } }
+  jobs = declared.jobs.map(job => figures(declared, job, tightest_for(job, windows)))
+  Analysis { verdict: if jobs.all(job => job.spare >= 0) { :safe } else { :may_be_late }, jobs }
+}
+
+// The windows are in order of length, and the last is as long as any deadline.
+fn tightest_for(job: Job, windows: [Window]) -> Window {
+  var tightest = windows[windows.size - 1]
+  for window in windows {
+    if window.length >= job.deadline and window.is_tighter_than(tightest) { tightest = window }
+  }
+
+  tightest
+}
+
+fn figures(declared: Declarations, job: Job, window: Window) -> JobAnalysis {
+  JobAnalysis {
+    name: job.name,
+    deadline: job.deadline,
+    spare: window.spare(),
+    response_bound: job.deadline - window.spare(),
+    window: window.length,
+    demand: window.demand,
+    blocking: window.blocking(),
+    blocker: window.blocker.map(section => Blocker {
+      job: section.job,
+      job_name: declared.jobs[Int(section.job)].name,
+      resource: section.resource,
+      resource_name: declared.resources[Int(section.resource)].name,
+    }),
+  }
+}
+
+// A job's figures, or none if the verdict has no figures or the job hasn't been declared.
+pub fn Analysis.job(self, job: JobId) -> read JobAnalysis? { @jobs.get(Int(job)) }

@@ -1,0 +1,151 @@
+// The check, on examples that were worked by hand.
+
+import onestack {
+  Analysis, Declarations, HoldLimit, JobId, Kernel, MissingTiming, Need, ResourceId, Timing,
+  Verdict, max_ticks,
+}
+
+// Each job is a deadline, a gap and a work.
+fn independent(jobs: [(Int, Int, Int)]) -> Declarations {
+  var declared = Declarations.new()
+  for (deadline, gap, work) in jobs {
+    _ = declared.add_job("job", deadline, 0, timing: Timing { gap, work })
+  }
+
+  declared
+}
+
+// The job needs one unit of the first resource.
+fn add_user(edit declared: Declarations, name: Str, job: (Int, Int, Int), hold: Int?) {
+  (deadline, gap, work) = job
+  resource = ResourceId(0)
+  var timing = Timing { gap, work }
+  if hold is some(ticks) { timing.holds.push(HoldLimit { resource, ticks }) }
+  _ = declared.add_job(name, deadline, 0, [Need { resource }], timing)
+}
+
+const motor = JobId(0)
+const log = JobId(1)
+const bus = ResourceId(0)
+
+fn motor_and_log(log_hold: Int?) -> Declarations {
+  var declared = Declarations.new()
+  _ = declared.add_resource("bus")
+  add_user(edit declared, "motor", (10, 10, 2), none)
+  add_user(edit declared, "log", (100, 1000, 14), log_hold)
+  declared
+}
+
+// Each job's spare, response bound, window, demand and blocking, and who blocks it.
+fn outline(analysis: Analysis) -> List<Text> {
+  analysis.jobs.map(job => {
+    by = job.blocker.map(blocker => " by {blocker.job_name} on {blocker.resource_name}") else ""
+    "{job.spare}, {job.response_bound}, {job.window}, {job.demand}, {job.blocking}{by}"
+  })
+}
+
+fn expect_result(declared: Declarations, verdict: Verdict, figures: [Text]) {
+  analysis = Analysis.of(declared)
+  expect analysis.verdict == verdict and outline(analysis) == figures
+}
+
+test "log's hold of the bus decides whether motor is safe" {
+  logs = "66, 34, 100, 34, 0"
+  expect_result(motor_and_log(5), :safe, ["3, 7, 10, 2, 5 by log on bus", logs])
+  expect_result(motor_and_log(8), :safe, ["0, 10, 10, 2, 8 by log on bus", logs])
+  expect_result(motor_and_log(9), :may_be_late, ["-1, 11, 10, 2, 9 by log on bus", logs])
+  expect_result(motor_and_log(none), :may_be_late, ["-6, 16, 10, 2, 14 by log on bus", logs])
+}
+
+test "a response bound past the deadline can really be reached" {
+  var kernel = Kernel.new(motor_and_log(9))
+  kernel.release(log)
+  kernel.dispatch()
+  kernel.lock(bus)
+  kernel.release(motor)
+  kernel.advance(9)
+  kernel.unlock()
+  kernel.dispatch()
+  kernel.advance(2)
+  run = kernel.finish()
+  expect run.finished == 11 and run.is_late()
+
+  figures = Analysis.of(kernel.declared).job(motor) else panic("there are no figures")
+  expect figures.response_bound == run.response_time()
+  expect figures.blocker?.job == log and figures.blocker?.resource == bus
+}
+
+fn pool_of(units: Size) -> Declarations {
+  var declared = Declarations.new()
+  _ = declared.add_resource("pool", units)
+  add_user(edit declared, "a", (10, 10, 2), none)
+  add_user(edit declared, "b", (50, 50, 4), 3)
+  add_user(edit declared, "c", (100, 100, 20), 9)
+  declared
+}
+
+test "a larger pool blocks less" {
+  c = "52, 48, 100, 48, 0"
+  expect_result(pool_of(1), :may_be_late, [
+    "-1, 11, 10, 2, 9 by c on pool",
+    "27, 23, 50, 14, 9 by c on pool",
+    c,
+  ])
+  expect_result(pool_of(2), :safe, ["5, 5, 10, 2, 3 by b on pool", "36, 14, 50, 14, 0", c])
+  expect_result(pool_of(3), :safe, ["8, 2, 10, 2, 0", "36, 14, 50, 14, 0", c])
+}
+
+test "the tightest window can be longer than any deadline" {
+  expect_result(independent([(7, 4, 3), (10, 40, 5)]), :safe, [
+    "0, 7, 11, 11, 0", "0, 10, 11, 11, 0",
+  ])
+}
+
+test "a load of exactly 1 can be safe, and any more is an overload" {
+  full: List<(Int, Int, Int)> = [(2, 2, 1), (3, 3, 1), (6, 6, 1)]
+  expect_result(independent(full), :safe, ["0, 2, 6, 6, 0", "0, 3, 6, 6, 0", "0, 6, 6, 6, 0"])
+  expect_result(independent(full + [(1_000_000, 1_000_000, 1)]), :overloaded, [])
+  expect_result(independent([]), :safe, [])
+  expect Analysis.of(independent([(1, 1, 2)])).job(JobId(0)) is none
+}
+
+test "the check names the first job without timing, and the kernel puts no limits on such jobs" {
+  var declared = independent([(10, 10, each(1, 11))])
+  second = declared.add_job("second", 5, 0)
+  third = declared.add_job("third", 5, 0)
+  missing = MissingTiming { job: second, name: "second" }
+  expect (Analysis.of(declared).verdict.name catch refusal { "{refusal}" }) == "{missing}"
+  expect "{missing}" == "job 1 (second) has no timing"
+
+  var kernel = Kernel.new(declared)
+  for job in [second, second, third, third] { kernel.release(job) }
+  for job in [second, second, third, third] {
+    expect kernel.dispatch() == job
+    kernel.advance(max_ticks / 4)
+    kernel.finish()
+  }
+}
+
+test "past its limits, the check is undecided" {
+  expect Analysis.of(independent(List.filled(1000, (1000, 1000, 1)))).verdict == :safe
+  expect_result(independent(List.filled(1001, (2000, 2000, 1))), :undecided, [])
+
+  full = independent([(202, 202, 101), (206, 206, 103)])
+  expect Analysis.of(full).verdict == :safe
+  expect Analysis.of(full, max_steps: 30_000) == Analysis { verdict: :undecided }
+}
+
+test "figures near the clock's limit are exact" {
+  most = i128(max_ticks)
+  expect_result(independent([(0, max_ticks, max_ticks)]), :may_be_late, [
+    "{-most}, {most}, 0, {most}, 0",
+  ])
+  expect_result(
+    independent([(0, max_ticks, max_ticks - 1), (max_ticks, max_ticks, 1)]),
+    :may_be_late,
+    [
+      "{1 - most}, {most - 1}, 0, {most - 1}, 0",
+      "{1 - most}, {2 * most - 1}, {most}, {2 * most - 1}, 0",
+    ],
+  )
+}
