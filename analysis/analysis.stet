@@ -1,11 +1,16 @@
 // Says, from the declarations alone, whether a deadline can ever be missed.
 
+import unicode
 import ../core/declarations { Declarations, Job, JobId, ResourceId }
 import ../core/ticks { Ticks }
 import ./load { is_overloaded }
 import ./windows { Window, tightest_windows }
 
 pub type Verdict = safe | may_be_late | overloaded | undecided
+
+Verdict is Shown {
+  fn text(self) -> Text { @name.replace("_", " ") }
+}
 
 // The jobs are in the order of their declarations. There are none if the verdict is `overloaded` or
 // `undecided`.
@@ -91,3 +96,26 @@ fn figures(declared: Declarations, job: Job, window: Window) -> JobAnalysis {
 
 // A job's figures, or none if the verdict has no figures or the job hasn't been declared.
 pub fn Analysis.job(self, job: JobId) -> read JobAnalysis? { @jobs.get(Int(job)) }
+
+const headings: List<Text> = [
+  "job", "deadline", "spare", "response bound", "window", "demand", "blocking", "blocked by",
+]
+
+Analysis is Shown {
+  fn text(self) -> Text {
+    verdict = "verdict: {@verdict}"
+    if @jobs.is_empty() { return verdict }
+
+    alignments = List<unicode.Align>.filled_by(headings.size, i => {
+      if i == 0 or i == headings.size - 1 { :left } else { :right }
+    })
+
+    unicode.format_table([headings] + @jobs.map(job => job.cells()), alignments) + verdict
+  }
+}
+
+fn JobAnalysis.cells(self) -> List<Text> {
+  numbers: List<i128> = [@deadline, @spare, @response_bound, @window, @demand, @blocking]
+  blocker = @blocker.map(by => "{by.job_name} on {by.resource_name}") else "nobody"
+  [@name] + numbers.map(number => "{number}") + [blocker]
+}

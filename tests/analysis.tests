@@ -149,3 +149,16 @@ test "figures near the clock's limit are exact" {
     ],
   )
 }
+
+test "the result prints as a table with names, or as just the verdict if there are no figures" {
+  expect "{Analysis.of(motor_and_log(9))}" == """
+    job    deadline  spare  response bound  window  demand  blocking  blocked by
+    motor        10     -1              11      10       2         9  log on bus
+    log         100     66              34     100      34         0  nobody
+    verdict: may be late
+    """
+
+  expect "{Analysis.of(independent([]))}" == "verdict: safe"
+  expect "{Analysis.of(independent([(1, 1, 2)]))}" == "verdict: overloaded"
+  expect "{Analysis.of(motor_and_log(9), max_steps: 0)}" == "verdict: undecided"
+}
