@@ -50,6 +50,7 @@ pub type Declarations {
   pub readonly stack_bound: Size = 0,
 }
   claim every job in @jobs { is_covered(job, @resources) }
+  claim every job in @jobs { job.has_timing() or is_timed_as(job, none) }
   claim every r, resource in @resources { is_called_for(resource.ceilings, r, @jobs) }
   claim every job in @jobs {
     @largest_frames.get(job.deadline) is some(size) and job.frame_size <= size
@@ -184,10 +185,18 @@ fn holds_by_resource(resource_count: Size, needs: [Need], timing: Timing) -> Lis
   }
 
   var listed = Set<ResourceId>()
-  for need in needs { _ = listed.add(need.resource) }
+  for i, need in needs {
+    invariant every r: ResourceId { listed.has(r) == is_listed(needs[..i], Int(r)) }
+
+    _ = listed.add(need.resource)
+  }
 
   var ticks = List<Ticks>.filled(resource_count, timing.work), given = Set<ResourceId>()
-  for hold in timing.holds {
+  for i, hold in timing.holds {
+    invariant every r: ResourceId {
+      given.has(r) == any j in 0..i { timing.holds[j].resource == r }
+    }
+
     if hold.ticks > timing.work { fail :hold_too_long(hold.resource) }
     if not given.add(hold.resource) { fail :repeated_hold(hold.resource) }
     if not listed.has(hold.resource) { fail :hold_without_need(hold.resource) }

@@ -3,8 +3,8 @@
 import ./blocking { blocked_so_far, extended, is_owed, time_blocked }
 import ./declarations { Declarations, JobId, ResourceId, frame_fits }
 import ./locks {
-  Locks, ceiling_is_the_policys, held_by, passes_when_unlocked, passes_ceiling_test,
-  rest_of_need_is_free, start_has_room, taken,
+  Locks, ceiling_is_the_policys, held_by, passes_when_unlocked, passes_ceiling_test, has_run_limits,
+  rest_of_need_is_free, run_limit_is_the_least, start_has_room, taken,
 }
 import ./queue { Queue, Request }
 import ./stack { Frame, Stack }
@@ -42,6 +42,9 @@ pub type Kernel {
     }
   }
   claim @locks.is_sound(@declared)
+  claim has_run_limits(@locks.holds, @declared)
+  // No run ever computes for longer than its work.
+  claim every frame in @stack.frames() { frame.ran <= @declared.jobs[Int(frame.request.job)].work }
   claim every hold in @locks.holds {
     any frame in @stack.frames() { frame.request.job == hold.job }
   }
@@ -76,6 +79,11 @@ pub type Kernel {
   claim every pub method except [frame, release] { @next_releases == old @next_releases }
   claim every pub method except [frame, lock, unlock] { @locks.holds == old @locks.holds }
   claim every pub method except [frame, advance] { @now == old @now and @timeline == old @timeline }
+  claim every pub method except [frame, advance] {
+    every i in 0..min(@stack.depth, old @stack.depth) {
+      @stack.slots[i].ran == (old @stack).slots[i].ran
+    }
+  }
   // The deepest use starts at 0, so it's always the most that has been in use after any call.
   claim every pub method except [frame] {
     @deepest_stack() == max((old self).deepest_stack(), @stack_used())
@@ -205,6 +213,7 @@ pub fn Kernel.dispatch(edit self) -> ignorable JobId? {
       and @stack.top() is some(top)
       and (old self).should_start(top.request)
       and top.started == @now
+      and top.ran == 0
       and is_permutation(@queue.waiting() + [top.request], (old @queue).waiting())
   } else {
     identical(self, old self)
@@ -262,6 +271,13 @@ pub fn Kernel.advance(edit self, ticks: Ticks) fails Refusal {
       and (old self).keeps_to_holds(ticks))
   claim @now == if succeeds { old @now + ticks } else { old @now }
 
+  // The time counts toward the running job, and not toward those that it has preempted.
+  claim if succeeds {
+    every i, frame in @stack.frames() {
+      frame.ran == (old @stack).slots[i].ran + if i == @stack.depth - 1 { ticks } else { 0 }
+    }
+  }
+
   // Time only passes with an earlier deadline waiting if the running job is in a critical section.
   claim if succeeds and @stack.top() is some(top) and @locks.last_holder() != top.request.job {
     every request in @queue.waiting() { top.request.deadline <= request.deadline }
@@ -278,7 +294,17 @@ pub fn Kernel.advance(edit self, ticks: Ticks) fails Refusal {
 
 // Which part of its timing the running job would break, if it computed for this many more ticks.
 pub fn Kernel.overrun(self, ticks: Ticks) -> Refusal? {
+  claim never panics
+  claim if @running() is some(job) and @declared.jobs[Int(job)].has_timing() {
+    (result is some(:beyond_work)) == not @keeps_to_work(ticks)
+      and (result is none) == (@keeps_to_work(ticks) and @keeps_to_holds(ticks))
+      and result is none | some(:beyond_work) | some(:beyond_hold)
+  } else {
+    result is none
+  }
+
   top = try @stack.top()
+  proof run_limit_is_the_least(@locks, @declared, top.request.job)
   job = @declared.jobs[Int(top.request.job)]
   if not job.has_timing() { return none }
   if top.ran + ticks > job.work { return :beyond_work }
@@ -304,6 +330,7 @@ pub fn Kernel.lock(edit self, resource: ResourceId, units: Size = 1) fails Refus
       and hold.job == @running()
       and hold.resource == resource
       and hold.units == units
+      and hold.since == @stack.slots[@stack.depth - 1].ran
       and @locks.holds == old @locks.holds + [hold]
   }
 

@@ -14,7 +14,7 @@ pub data Hold {
   // `advance` only has to look at the newest.
   run_limit: Ticks,
   // How long the run had computed when it made this hold.
-  since: ProofOnly<Int>,
+  since: ProofOnly<Ticks>,
 }
 
 pub type Locks {
@@ -68,10 +68,12 @@ pub fn Locks.acquire(
   require units <= @free(resource)
   proved require @is_sound(declared), 0 <= Int(job) < declared.jobs.size
   proved require every hold in @holds {
-    declared.deadline_of(job) <= declared.deadline_of(hold.job)
+    hold.job == job or declared.deadline_of(job) < declared.deadline_of(hold.job)
   }
 
-  claim @is_sound(declared)
+  proved require has_run_limits(@holds, declared)
+
+  claim @is_sound(declared) and has_run_limits(@holds, declared)
 
   free = @free(resource) - units
   ceiling = min(@ceiling(), declared.resources[Int(resource)].ceilings.at(free))
@@ -133,6 +135,26 @@ pub spec fn Locks.is_sound(self, declared: Declarations) -> Bool {
         and is_safe_ceiling(hold.ceiling, @holds[..i + 1], declared)
         and is_tight_ceiling(hold.ceiling, @holds[..i + 1], declared)
     }
+}
+
+// Each hold's limit is the first point at which it, or an older one of that job's, would run out.
+pub spec fn has_run_limits(holds: [Hold], declared: Declarations) -> Bool {
+  every i, hold in holds {
+    (every j in 0..i + 1 {
+      if holds[j].job == hold.job and holds[j].units > 0 {
+        hold.run_limit <= runs_out_at(holds[j], declared)
+      }
+    })
+      and (hold.run_limit == max_ticks or any j in 0..i + 1 {
+        holds[j].job == hold.job
+          and holds[j].units > 0
+          and hold.run_limit == runs_out_at(holds[j], declared)
+      })
+  }
+}
+
+pub spec fn runs_out_at(hold: Hold, declared: Declarations) -> Int {
+  hold.since + (declared.jobs.get(Int(hold.job)).map(job => job.hold(hold.resource)) else 0)
 }
 
 // A job that passes this ceiling needs no more than these holds leave free.
@@ -215,4 +237,20 @@ pub proof fn passes_when_unlocked(locks: Locks, declared: Declarations, job: Job
   require locks.leaves_room_for(declared, job)
   require every hold in locks.holds { declared.deadline_of(job) < declared.deadline_of(hold.job) }
   claim passes_ceiling_test(locks.holds, declared, job)
+}
+
+// The newest hold has the limit for all of those that the job on top has made.
+pub proof fn run_limit_is_the_least(locks: Locks, declared: Declarations, job: JobId) {
+  require locks.is_sound(declared), has_run_limits(locks.holds, declared)
+  require every hold in locks.holds {
+    hold.job == job or declared.deadline_of(job) < declared.deadline_of(hold.job)
+  }
+
+  claim every hold in locks.holds {
+    if hold.job == job and hold.units > 0 { locks.run_limit(job) <= runs_out_at(hold, declared) }
+  }
+
+  claim locks.run_limit(job) == max_ticks or any hold in locks.holds {
+    hold.job == job and hold.units > 0 and locks.run_limit(job) == runs_out_at(hold, declared)
+  }
 }
