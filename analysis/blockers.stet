@@ -2,6 +2,7 @@
 
 import ../core/declarations { Declarations, Job, JobId, ResourceId }
 import ../core/ticks { Ticks }
+import ./definitions { blocking_in, can_block, can_hold_back, needs_beyond }
 
 // A job's hold of a resource. It can block the windows from `from`, which is the shortest deadline
 // that it can hold back, up to just short of `until`, which is the job's own.
@@ -9,9 +10,27 @@ pub data Section { job: JobId, resource: ResourceId, ticks: Ticks, from: Ticks, 
 
 // The holds that can block any window, in the order of their jobs and then their resources.
 pub fn blocking_sections(declared: Declarations) -> List<Section> {
+  claim are_the_sections(result, declared)
+
   var sections = List<Section>()
   for j, holder in declared.jobs {
+    invariant every section in sections { is_as_declared(section, declared) }
+    invariant every done in 0..j {
+      every r in 0..declared.resources.size {
+        is_covered(sections, declared, declared.jobs[done], ResourceId(r))
+      }
+    }
+
     for r in 0..declared.resources.size {
+      invariant every section in sections { is_as_declared(section, declared) }
+      invariant every done in 0..j {
+        every other in 0..declared.resources.size {
+          is_covered(sections, declared, declared.jobs[done], ResourceId(other))
+        }
+      }
+
+      invariant every done in 0..r { is_covered(sections, declared, holder, ResourceId(done)) }
+
       resource = ResourceId(r)
       ticks = holder.hold(resource)
       from = shortest_held_back(declared, holder, resource)
@@ -27,17 +46,32 @@ pub fn blocking_sections(declared: Declarations) -> List<Section> {
 // The shortest deadline that this job's hold can hold back, or its own if there's none shorter.
 fn shortest_held_back(declared: Declarations, holder: Job, resource: ResourceId) -> Ticks {
   proved require 0 <= Int(resource) < declared.resources.size
+  claim every length: Int {
+    can_block(declared, holder, resource, length) == (result <= length < holder.deadline)
+  }
 
   if holder.need(resource) == 0 { return holder.deadline }
 
   // The jobs that it has preempted may hold all that they need, too.
   var taken: i128 = holder.need(resource)
-  for job in declared.jobs {
+  for i, job in declared.jobs {
+    invariant taken
+      == holder.need(resource) + needs_beyond(declared.jobs[..i], holder.deadline, resource)
+    invariant 0 <= taken <= (i + 1) * (1 << 56)
+
     if job.deadline > holder.deadline { taken += job.need(resource) }
   }
 
   var shortest = holder.deadline
-  for job in declared.jobs {
+  for i, job in declared.jobs {
+    invariant every other in declared.jobs[..i] {
+      if can_hold_back(declared, holder, resource, other) { shortest <= other.deadline }
+    }
+
+    invariant shortest == holder.deadline or any other in declared.jobs {
+      can_hold_back(declared, holder, resource, other) and shortest == other.deadline
+    }
+
     need = job.need(resource)
     if need > 0 and taken + need > declared.resources[Int(resource)].units {
       shortest = min(shortest, job.deadline)
@@ -49,6 +83,11 @@ fn shortest_held_back(declared: Declarations, holder: Job, resource: ResourceId)
 
 // The longest of the sections that can block a window of this length, and the first of any ties.
 pub fn longest_section(sections: [Section], length: Int) -> Section? {
+  claim if result is some(found) { sections.has(found) and found.from <= length < found.until }
+  claim every section in sections {
+    if section.from <= length < section.until { section.ticks <= (result?.ticks else 0) }
+  }
+
   var longest: Section? = none
   for section in sections {
     if section.from <= length < section.until and section.ticks > (longest?.ticks else 0) {
@@ -57,4 +96,76 @@ pub fn longest_section(sections: [Section], length: Int) -> Section? {
   }
 
   longest
+}
+
+// The claims above are written in terms of these definitions, which are never compiled.
+
+pub spec fn are_the_sections(sections: [Section], declared: Declarations) -> Bool {
+  (every section in sections { is_as_declared(section, declared) })
+    and every holder in declared.jobs {
+      every r in 0..declared.resources.size {
+        is_covered(sections, declared, holder, ResourceId(r))
+      }
+    }
+}
+
+spec fn is_as_declared(section: Section, declared: Declarations) -> Bool {
+  declared.jobs.get(Int(section.job)) is some(holder)
+    and 0 <= Int(section.resource) < declared.resources.size
+    and 0 < section.ticks == holder.hold(section.resource)
+    and every length: Int {
+      if section.from <= length < section.until {
+        can_block(declared, holder, section.resource, length)
+      }
+    }
+}
+
+// Wherever this hold can block, a section that's as long can too.
+spec fn is_covered(
+  sections: [Section],
+  declared: Declarations,
+  holder: Job,
+  resource: ResourceId,
+) -> Bool {
+  every length: Int {
+    if holder.hold(resource) > 0 and can_block(declared, holder, resource, length) {
+      any section in sections {
+        section.from <= length < section.until and section.ticks == holder.hold(resource)
+      }
+    }
+  }
+}
+
+// The blocking is the longest that there is, and names a hold that can cause it, unless it's 0.
+pub spec fn is_blocker(blocker: Section?, declared: Declarations, length: Int) -> Bool {
+  (blocker?.ticks else 0) == blocking_in(declared, length)
+    and if blocker is some(section) {
+      declared.jobs.get(Int(section.job)) is some(holder)
+        and 0 <= Int(section.resource) < declared.resources.size
+        and 0 < section.ticks == holder.hold(section.resource)
+        and can_block(declared, holder, section.resource, length)
+    }
+}
+
+// The longest section at one length is the blocker of every window from there to the next deadline.
+pub proof fn blocks_whole_range(
+  sections: [Section],
+  declared: Declarations,
+  from: Int,
+  length: Int,
+) {
+  require are_the_sections(sections, declared), from <= length
+  require every job in declared.jobs { not from < job.deadline <= length }
+  claim is_blocker(longest_section(sections, from), declared, length)
+
+  prove every holder in declared.jobs {
+    every resource: ResourceId {
+      can_block(declared, holder, resource, length) == can_block(declared, holder, resource, from)
+    }
+  }
+
+  prove blocking_in(declared, length) == blocking_in(declared, from)
+  prove (longest_section(sections, from)?.ticks else 0) <= blocking_in(declared, from)
+  prove (longest_section(sections, from)?.ticks else 0) >= blocking_in(declared, from)
+  prove is_blocker(longest_section(sections, from), declared, from)
 }
