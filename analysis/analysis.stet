@@ -3,8 +3,9 @@
 import unicode
 import ../core/declarations { Declarations, Job, JobId, ResourceId }
 import ../core/ticks { Ticks }
-import ./load { is_overloaded }
-import ./windows { Window, tightest_windows }
+import ./definitions { blocking_in, can_block, demand_in, spare_in }
+import ./load { exceeds_one, is_overloaded }
+import ./windows { Window, is_exact, tightest_windows }
 
 pub type Verdict = safe | may_be_late | overloaded | undecided
 
@@ -53,6 +54,21 @@ const default_max_steps = 2_100_000_000
 // verdict is `undecided` if that would take more than `max_steps`.
 pub fn Analysis.of(declared: Declarations, max_steps: Int = default_max_steps) -> Analysis
     fails MissingTiming {
+  claim never panics
+  claim terminates
+  claim succeeds == every job in declared.jobs { job.has_timing() }
+  claim if succeeds {
+    match result.verdict {
+      :safe => has_figures(result, declared) and every job in result.jobs { job.spare >= 0 }
+      :may_be_late => has_figures(result, declared) and any job in result.jobs { job.spare < 0 }
+      :overloaded | :undecided => result.jobs.size == 0
+    }
+  }
+
+  claim if succeeds and declared.jobs.size <= max_jobs {
+    (result.verdict is :overloaded) == exceeds_one(declared.jobs)
+  }
+
   if declared.jobs.find_where(job => not job.has_timing()) is some(j) {
     fail MissingTiming { job: JobId(j), name: declared.jobs[j].name }
   }
@@ -68,6 +84,12 @@ pub fn Analysis.of(declared: Declarations, max_steps: Int = default_max_steps) -
 
 // The windows are in order of length, and the last is as long as any deadline.
 fn tightest_for(job: Job, windows: [Window]) -> Window {
+  proved require windows.size > 0 and windows[windows.size - 1].length >= job.deadline
+  claim windows.has(result) and result.length >= job.deadline
+  claim every window in windows {
+    window.length < job.deadline or not window.is_tighter_than(result)
+  }
+
   var tightest = windows[windows.size - 1]
   for window in windows {
     if window.length >= job.deadline and window.is_tighter_than(tightest) { tightest = window }
@@ -118,4 +140,36 @@ fn JobAnalysis.cells(self) -> List<Text> {
   numbers: List<i128> = [@deadline, @spare, @response_bound, @window, @demand, @blocking]
   blocker = @blocker.map(by => "{by.job_name} on {by.resource_name}") else "nobody"
   [@name] + numbers.map(number => "{number}") + [blocker]
+}
+
+// The claims above are written in terms of these definitions, which are never compiled.
+
+pub spec fn has_figures(analysis: Analysis, declared: Declarations) -> Bool {
+  analysis.jobs.size == declared.jobs.size
+    and every j, job in declared.jobs { are_figures_of(analysis.jobs[j], job, declared) }
+}
+
+spec fn are_figures_of(shown: JobAnalysis, job: Job, declared: Declarations) -> Bool {
+  shown.name == job.name
+    and shown.deadline == job.deadline
+    and shown.window >= job.deadline
+    and shown.demand == demand_in(declared.jobs, shown.window)
+    and shown.blocking == blocking_in(declared, shown.window)
+    and shown.spare == spare_in(declared, shown.window)
+    and shown.response_bound == job.deadline - shown.spare
+    and (every length: Int {
+      if length >= job.deadline {
+        shown.spare < spare_in(declared, length)
+          or (shown.spare == spare_in(declared, length) and shown.window <= length)
+      }
+    })
+    and (shown.blocker is none) == (shown.blocking == 0)
+    and if shown.blocker is some(blocker) {
+      declared.jobs.get(Int(blocker.job)) is some(holder)
+        and holder.name == blocker.job_name
+        and declared.resources.get(Int(blocker.resource)) is some(resource)
+        and resource.name == blocker.resource_name
+        and can_block(declared, holder, blocker.resource, shown.window)
+        and holder.hold(blocker.resource) == shown.blocking
+    }
 }

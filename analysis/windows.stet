@@ -3,9 +3,11 @@
 
 import ../core/declarations { Declarations, Job }
 import ../core/ticks { Ticks, max_ticks }
-import ./blockers { Section, blocking_sections, longest_section }
+import ./blockers { Section, blocking_sections, blocks_whole_range, is_blocker, longest_section }
+import ./definitions { demand_in, demand_of, spare_in }
 
-pub data Window { length: Int, demand: i128, blocker: Section? }
+// The limit on the demand is far more than the most jobs could reach. It lets `spare` fit.
+pub data Window { length: Int, demand: i128, blocker: Section? } where 0 <= demand <= 1 << 120
 
 pub fn Window.blocking(self) -> Ticks { @blocker?.ticks else 0 }
 
@@ -22,6 +24,15 @@ pub data TooHard {}
 // The tightest window in each range, as long as it takes no more than `tries` to find them all.
 pub fn tightest_windows(declared: Declarations, tries: Int) -> List<Window> fails TooHard {
   proved require fit_their_gaps(declared.jobs)
+  claim if succeeds {
+    (every window in result { is_exact(window, declared) })
+      and result.size > 0
+      and every job in declared.jobs {
+        job.deadline <= result[result.size - 1].length and every length: Int {
+          if job.deadline <= length { has_one_as_tight(result, declared, job.deadline, length) }
+        }
+      }
+  }
 
   var tries_left = tries
   period = busy_period(declared.jobs, edit tries_left)
@@ -29,17 +40,43 @@ pub fn tightest_windows(declared: Declarations, tries: Int) -> List<Window> fail
 
   var windows = List<Window>(), from: Ticks = 0
   loop {
+    decreases max_ticks - from
+    invariant every window in windows { is_exact(window, declared) }
+    invariant every job in declared.jobs {
+      every length: Int {
+        if job.deadline <= length < from {
+          has_one_as_tight(windows, declared, job.deadline, length)
+        }
+      }
+    }
+
     // A window that's longer by a busy period has at most that much more demand, so it's no
     // tighter.
     next = next_deadline(declared.jobs, from)
     last = min(from + period, next else Int.max_value()) - 1
     blocker = longest_section(sections, from)
-    windows.push(tightest_between(declared.jobs, from, last, blocker, edit tries_left))
+    window = tightest_between(declared.jobs, from, last, blocker, edit tries_left)
+    proof blocks_whole_range(sections, declared, from, window.length)
+    prove every length: Int {
+      if from <= length and (next is none or length < (next else 0)) {
+        is_as_tight(window, length, spare_in(declared, length))
+      }
+    } by {
+      blocks_whole_range(sections, declared, from, length)
+      one_period_is_enough(declared.jobs, window, from, last, period, length)
+    }
+
+    windows.push(window)
     from = next else return windows
   }
 }
 
 fn next_deadline(jobs: [Job], after: Int) -> Ticks? {
+  claim if result is some(next) { next > after }
+  claim every job in jobs {
+    job.deadline <= after or (result is some(next) and next <= job.deadline)
+  }
+
   jobs.filter_map(job => if job.deadline > after { job.deadline } else { none }).min()
 }
 
@@ -47,12 +84,20 @@ fn next_deadline(jobs: [Job], after: Int) -> Ticks? {
 // often as they may be.
 fn busy_period(jobs: [Job], edit tries_left: Int) -> Ticks fails TooHard {
   proved require fit_their_gaps(jobs)
+  claim if succeeds { result > 0 and released_in(jobs, result) <= result }
 
   var period: Ticks = 1
   loop {
+    decreases max_ticks - period
+
     spend_try(edit tries_left)
     var released: i128 = 0
-    for job in jobs { released += job.work * period.ceil_div(job.gap) }
+    for i, job in jobs {
+      invariant released == released_in(jobs[..i], period) and 0 <= released <= i * (1 << 63)
+
+      released += job.work * period.ceil_div(job.gap)
+    }
+
     if released <= period { return period }
     if released > max_ticks { fail TooHard {} }
     period = Ticks(released)
@@ -68,10 +113,22 @@ fn tightest_between(
   blocker: Section?,
   edit tries_left: Int,
 ) -> Window fails TooHard {
-  proved require fit_their_gaps(jobs)
+  proved require fit_their_gaps(jobs), from <= last
+  claim if succeeds {
+    from <= result.length <= last
+      and result.demand == demand_in(jobs, result.length)
+      and result.blocker == blocker
+      and is_tightest_of(result, jobs, from, last)
+  }
 
   var tightest = shrunk(jobs, from, from, blocker), length = last
   while length > from {
+    decreases length - from
+    invariant from <= tightest.length <= last and length <= last and tightest.blocker == blocker
+    invariant tightest.demand == demand_in(jobs, tightest.length)
+    invariant is_tightest_of(tightest, jobs, from, from)
+      and is_tightest_of(tightest, jobs, length + 1, last)
+
     spend_try(edit tries_left)
     window = shrunk(jobs, from, length, blocker)
     if window.is_tighter_than(tightest) { tightest = window }
@@ -79,6 +136,12 @@ fn tightest_between(
     // Shorter windows have no more demand than this one, so those longer than this have more to
     // spare than the tightest.
     longest_rival = tightest.spare() + window.demand + window.blocking()
+    prove every shorter: Int {
+      if shorter <= length { demand_in(jobs, shorter) <= window.demand }
+    } by {
+      demand_grows(jobs, shorter, length)
+    }
+
     if longest_rival <= from { break }
     length = Int(min(longest_rival, window.length - 1))
   }
@@ -89,9 +152,19 @@ fn tightest_between(
 // The shortest window, of at least `from`, that has the same demand as one of this length.
 fn shrunk(jobs: [Job], from: Ticks, length: Int, blocker: Section?) -> Window {
   proved require fit_their_gaps(jobs), from <= length
+  claim from <= result.length <= length and result.blocker == blocker
+  claim result.demand == demand_in(jobs, length) and result.demand == demand_in(jobs, result.length)
 
   var last_due: Int = from, demand: i128 = 0
-  for job in jobs {
+  for i, job in jobs {
+    invariant demand == demand_in(jobs[..i], length) and 0 <= demand <= i * (1 << 64)
+    invariant from <= last_due <= length
+    invariant every done in jobs[..i] {
+      every other: Int {
+        if last_due <= other <= length { demand_of(done, other) == demand_of(done, length) }
+      }
+    }
+
     if job.deadline <= length and job.work > 0 {
       gaps = (length - job.deadline) / job.gap
       demand += i128(job.work * gaps) + job.work
@@ -107,7 +180,88 @@ fn spend_try(edit tries_left: Int) fails TooHard {
   tries_left -= 1
 }
 
+// The claims above are written in terms of these definitions, which are never compiled.
+
 // This is true of any set with timing that isn't overloaded, and keeps the sums in range.
 pub spec fn fit_their_gaps(jobs: [Job]) -> Bool {
   every job in jobs { job.has_timing() and job.work <= job.gap }
+}
+
+pub spec fn is_exact(window: Window, declared: Declarations) -> Bool {
+  window.demand == demand_in(declared.jobs, window.length)
+    and is_blocker(window.blocker, declared, window.length)
+}
+
+// A window of this length and spare isn't tighter.
+pub spec fn is_as_tight(window: Window, length: Int, spare: Int) -> Bool {
+  window.spare() < spare or (window.spare() == spare and window.length <= length)
+}
+
+pub spec fn has_one_as_tight(
+  windows: [Window],
+  declared: Declarations,
+  shortest: Int,
+  length: Int,
+) -> Bool {
+  any window in windows {
+    window.length >= shortest and is_as_tight(window, length, spare_in(declared, length))
+  }
+}
+
+// No window with the same blocking, and a length in this range, is tighter.
+spec fn is_tightest_of(window: Window, jobs: [Job], from: Int, last: Int) -> Bool {
+  every length: Int {
+    if from <= length <= last {
+      is_as_tight(window, length, length - demand_in(jobs, length) - window.blocking())
+    }
+  }
+}
+
+// The most work that can be released in this many ticks.
+spec fn released_in(jobs: [Job], ticks: Int) -> Int { jobs.sum(job => released_by(job, ticks)) }
+
+spec fn released_by(job: Job, ticks: Int) -> Int {
+  if job.has_timing() { job.work * ticks.ceil_div(job.gap) } else { 0 }
+}
+
+proof fn demand_grows(jobs: [Job], shorter: Int, longer: Int) {
+  require shorter <= longer
+  claim demand_in(jobs, shorter) <= demand_in(jobs, longer)
+
+  prove every job in jobs { demand_of(job, shorter) <= demand_of(job, longer) }
+}
+
+proof fn demand_grows_by_releases(jobs: [Job], length: Int, ticks: Int) {
+  require ticks > 0
+  claim demand_in(jobs, length + ticks) <= demand_in(jobs, length) + released_in(jobs, ticks)
+
+  prove every job in jobs {
+    demand_of(job, length + ticks) <= demand_of(job, length) + released_by(job, ticks)
+  } by {
+    if job.has_timing() and length + ticks >= job.deadline {
+      spec releases = ticks.ceil_div(job.gap)
+      spec due = if length >= job.deadline { 1 + (length - job.deadline) / job.gap } else { 0 }
+      quotient_bound(length + ticks - job.deadline, job.gap, due + releases)
+      prove 1 + (length + ticks - job.deadline) / job.gap <= due + releases
+    }
+  }
+}
+
+proof fn one_period_is_enough(
+  jobs: [Job],
+  window: Window,
+  from: Int,
+  last: Int,
+  period: Int,
+  length: Int,
+) {
+  require period > 0, released_in(jobs, period) <= period, is_tightest_of(window, jobs, from, last)
+  require 0 <= from <= length <= Int.max_value(), length <= last or last == from + period - 1
+  claim is_as_tight(window, length, length - demand_in(jobs, length) - window.blocking())
+  decreases length
+
+  if length > last {
+    one_period_is_enough(jobs, window, from, last, period, length - period)
+    demand_grows_by_releases(jobs, length - period, period)
+  }
 }
