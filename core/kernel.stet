@@ -1,10 +1,13 @@
 // The scheduler. It's told what happens, and says which job runs.
 
+part responses
+
 import ./blocking { blocked_so_far, extended, is_owed, time_blocked }
-import ./declarations { Declarations, JobId, ResourceId, frame_fits }
+import ./declarations { Declarations, Job, JobId, ResourceId, frame_fits }
 import ./locks {
-  Locks, ceiling_is_the_policys, held_by, passes_when_unlocked, passes_ceiling_test, has_run_limits,
-  rest_of_need_is_free, run_limit_is_the_least, start_has_room, taken,
+  Hold, Locks, held_beneath, ceiling_is_the_policys, held_by, passes_when_unlocked,
+  passes_ceiling_test, has_run_limits, rest_of_need_is_free, run_limit_is_the_least, start_has_room,
+  taken,
 }
 import ./queue { Queue, Request }
 import ./stack { Frame, Stack }
@@ -47,6 +50,15 @@ pub type Kernel {
   claim every frame in @stack.frames() { frame.ran <= @declared.jobs[Int(frame.request.job)].work }
   claim every hold in @locks.holds {
     any frame in @stack.frames() { frame.request.job == hold.job }
+  }
+  claim every hold in @locks.holds {
+    every frame in @stack.frames() { frame.request.job != hold.job or hold.since <= frame.ran }
+  }
+  // No job ever holds more than it declared.
+  claim every j, job in @declared.jobs {
+    every r in 0..@declared.resources.size {
+      held_by(@locks.holds, JobId(j), r) <= job.need(ResourceId(r))
+    }
   }
   // What the jobs beneath a frame hold leaves enough for its needs, and for those of any job whose
   // relative deadline is as short. So once it has unlocked, no earlier deadline is held back.

@@ -109,7 +109,7 @@ pub spec fn held_by(holds: [Hold], job: JobId, resource: Int) -> Int {
 }
 
 // The units that are held by jobs that this one can preempt.
-spec fn held_beneath(holds: [Hold], declared: Declarations, job: JobId, resource: Int) -> Int {
+pub spec fn held_beneath(holds: [Hold], declared: Declarations, job: JobId, resource: Int) -> Int {
   holds.sum(hold => {
     is_beneath = declared.deadline_of(job) < declared.deadline_of(hold.job)
     if is_beneath and Int(hold.resource) == resource { hold.units } else { 0 }

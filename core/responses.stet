@@ -1,0 +1,366 @@
+// Why no run's response exceeds its bound. proved.stet has the claim, and no program calls this.
+//
+// Pick any absolute deadline, and call a run urgent if it's due by then. From the moment when there
+// were last no urgent runs, the processor has only run urgent ones, or the one job that was running
+// at that moment. They come to no more than the demand and the blocking of the window from there to
+// the deadline.
+
+part of kernel
+
+import ../analysis/definitions {
+  blocking_in, can_block, can_hold_back, demand_in, demand_of, needs_beyond, spare_in,
+}
+
+// At `start`, no run was due by `deadline`. There were `depth` frames, and the top one had run for
+// `ran` ticks.
+pub data Busy { deadline: Int, start: Ticks, depth: Size, ran: Ticks }
+
+pub spec fn has_urgent_run(kernel: Kernel, deadline: Int) -> Bool {
+  (any request in kernel.queue.waiting() { request.deadline <= deadline })
+    or any frame in kernel.stack.frames() { frame.request.deadline <= deadline }
+}
+
+pub spec fn busy_from_now(kernel: Kernel, deadline: Int) -> Busy {
+  Busy {
+    deadline,
+    start: kernel.now,
+    depth: kernel.stack.depth,
+    ran: kernel.stack.top()?.ran else 0,
+  }
+}
+
+// Even if all the urgent work that's waiting, started or still allowed were done, it would end
+// within the window's demand and the blocking so far.
+pub spec fn is_on_course(kernel: Kernel, busy: Busy) -> Bool {
+  busy.start <= kernel.now
+    and busy.depth <= kernel.stack.depth
+    and is_in_order(kernel, busy)
+    and keeps_to_blocking(kernel, busy)
+    and kernel.now
+        + waiting_work(kernel.queue.waiting(), kernel.declared, busy.deadline)
+        + started_work(kernel.stack.frames(), kernel.declared, busy.deadline)
+        + future_work(kernel.next_releases, kernel.declared.jobs, busy)
+      <= busy.start
+        + demand_in(kernel.declared.jobs, busy.deadline - busy.start)
+        + blocked_since(kernel, busy)
+}
+
+// Only a release can make a run urgent, so after any other call there's nothing to keep track of
+// unless one was urgent already.
+pub spec fn stays_on_course(before: Kernel, after: Kernel, busy: Busy) -> Bool {
+  if has_urgent_run(before, busy.deadline) {
+    is_on_course(after, busy)
+  } else {
+    not has_urgent_run(after, busy.deadline)
+  }
+}
+
+pub spec fn is_timed(declared: Declarations) -> Bool {
+  every job in declared.jobs { job.has_timing() }
+}
+
+// The urgent runs were released since the start, and are above the frames that were there then.
+spec fn is_in_order(kernel: Kernel, busy: Busy) -> Bool {
+  (every request in kernel.queue.waiting() {
+    request.deadline > busy.deadline or released_at(request, kernel.declared) >= busy.start
+  })
+    and every i, frame in kernel.stack.frames() {
+      if i < busy.depth {
+        frame.request.deadline > busy.deadline
+          and released_at(frame.request, kernel.declared) <= busy.start
+      } else {
+        frame.request.deadline <= busy.deadline
+          and released_at(frame.request, kernel.declared) >= busy.start
+      }
+    }
+}
+
+spec fn released_at(request: Request, declared: Declarations) -> Int {
+  request.deadline - declared.deadline_of(request.job)
+}
+
+spec fn blocked_since(kernel: Kernel, busy: Busy) -> Int {
+  if 0 < busy.depth <= kernel.stack.depth {
+    kernel.stack.slots[busy.depth - 1].ran - busy.ran
+  } else {
+    0
+  }
+}
+
+// Each hold that can block the window runs out within the window's blocking.
+spec fn keeps_to_blocking(kernel: Kernel, busy: Busy) -> Bool {
+  spec blocking = blocking_in(kernel.declared, busy.deadline - busy.start)
+  blocked_since(kernel, busy) <= blocking and every hold in kernel.locks.holds {
+    if 0 < busy.depth <= kernel.stack.depth
+        and hold.job == kernel.stack.slots[busy.depth - 1].request.job
+        and blocks(hold, kernel.declared, busy) {
+      hold.run_limit <= busy.ran + blocking
+    }
+  }
+}
+
+spec fn blocks(hold: Hold, declared: Declarations, busy: Busy) -> Bool {
+  hold.units > 0
+    and declared.jobs.get(Int(hold.job)) is some(holder)
+    and can_block(declared, holder, hold.resource, busy.deadline - busy.start)
+}
+
+spec fn work_due(request: Request, declared: Declarations, deadline: Int, ran: Int) -> Int {
+  if request.deadline <= deadline {
+    (declared.jobs.get(Int(request.job))?.work else 0) - ran
+  } else {
+    0
+  }
+}
+
+spec fn waiting_work(requests: [Request], declared: Declarations, deadline: Int) -> Int {
+  requests.sum(request => work_due(request, declared, deadline, 0))
+}
+
+spec fn started_work(frames: [Frame], declared: Declarations, deadline: Int) -> Int {
+  frames.sum(frame => work_due(frame.request, declared, deadline, frame.ran))
+}
+
+// The most urgent work that the gaps still allow to be released.
+spec fn future_work(next_releases: [Int], jobs: [Job], busy: Busy) -> Int {
+  claim result >= 0
+
+  last = jobs.last() else return 0
+  next = next_releases.get(jobs.size - 1) else 0
+  future_work(next_releases, jobs[..jobs.size - 1], busy)
+    + demand_of(last, busy.deadline - max(busy.start, next))
+}
+
+proof fn demand_of_grows(job: Job, shorter: Int, longer: Int) {
+  require shorter <= longer
+  claim demand_of(job, shorter) <= demand_of(job, longer)
+}
+
+proof fn future_is_within_demand(next_releases: [Int], jobs: [Job], busy: Busy) {
+  claim future_work(next_releases, jobs, busy) <= demand_in(jobs, busy.deadline - busy.start)
+
+  if jobs.last() is some(last) {
+    future_is_within_demand(next_releases, jobs[..jobs.size - 1], busy)
+    spec next = next_releases.get(jobs.size - 1) else 0
+    demand_of_grows(last, busy.deadline - max(busy.start, next), busy.deadline - busy.start)
+  }
+}
+
+// An urgent release takes its work out of what's still to come.
+proof fn release_is_counted(
+  before: [Int],
+  after: [Int],
+  jobs: [Job],
+  busy: Busy,
+  j: Int,
+  now: Int,
+) {
+  require before.size == after.size, jobs.size <= before.size, 0 <= j < before.size
+  require every other in 0..before.size { other == j or after[other] == before[other] }
+  require busy.start <= now, before[j] <= now
+  require if j < jobs.size { jobs[j].has_timing() and after[j] == now + jobs[j].gap }
+  claim future_work(after, jobs, busy)
+      + (if j < jobs.size and now + jobs[j].deadline <= busy.deadline { jobs[j].work } else { 0 })
+    <= future_work(before, jobs, busy)
+
+  if jobs.last() is some(last) {
+    release_is_counted(before, after, jobs[..jobs.size - 1], busy, j, now)
+    if j == jobs.size - 1 {
+      demand_of_grows(last, busy.deadline - now, busy.deadline - max(busy.start, before[j]))
+      prove demand_of(last, busy.deadline - now - last.gap)
+          + (if now + last.deadline <= busy.deadline { last.work } else { 0 })
+        == demand_of(last, busy.deadline - now)
+    }
+  }
+}
+
+pub proof fn starts_on_course(kernel: Kernel, deadline: Int) {
+  require not has_urgent_run(kernel, deadline)
+  claim is_on_course(kernel, busy_from_now(kernel, deadline))
+
+  spec busy = busy_from_now(kernel, deadline)
+  future_is_within_demand(kernel.next_releases, kernel.declared.jobs, busy)
+  prove waiting_work(kernel.queue.waiting(), kernel.declared, deadline) == 0
+  prove started_work(kernel.stack.frames(), kernel.declared, deadline) == 0
+  prove is_in_order(kernel, busy)
+  prove keeps_to_blocking(kernel, busy)
+}
+
+// The first `count` jobs hold no more than they need.
+proof fn beneath_is_within_needs(
+  holds: [Hold],
+  declared: Declarations,
+  deadline: Int,
+  resource: ResourceId,
+  count: Int,
+) {
+  require 0 <= count <= declared.jobs.size
+  require every j, job in declared.jobs {
+    held_by(holds, JobId(j), Int(resource)) <= job.need(resource)
+  }
+
+  claim held_by_first(holds, declared, deadline, resource, count)
+    <= needs_beyond(declared.jobs[..count], deadline, resource)
+  decreases count
+
+  if count > 0 {
+    beneath_is_within_needs(holds, declared, deadline, resource, count - 1)
+    prove held_by_first(holds, declared, deadline, resource, count)
+      == held_by_first(holds, declared, deadline, resource, count - 1)
+        + if declared.jobs[count - 1].deadline > deadline {
+          held_by(holds, JobId(count - 1), Int(resource))
+        } else {
+          0
+        }
+  }
+}
+
+spec fn held_by_first(
+  holds: [Hold],
+  declared: Declarations,
+  deadline: Int,
+  resource: ResourceId,
+  count: Int,
+) -> Int {
+  holds.sum(hold => {
+    is_counted = 0 <= Int(hold.job) < count and deadline < declared.deadline_of(hold.job)
+    if is_counted and hold.resource == resource { hold.units } else { 0 }
+  })
+}
+
+// If a more urgent job's need can't be met, the running job has some of that resource, and is one
+// that the check says can hold it back.
+proof fn shortage_is_foreseen(kernel: Kernel, top: JobId, job: Job, resource: ResourceId) {
+  require kernel.running() == top,
+    kernel.declared.jobs.has(job),
+    job.deadline <= kernel.declared.deadline_of(top)
+  require 0 <= Int(resource) < kernel.declared.resources.size
+  require job.need(resource)
+    > kernel.declared.resources[Int(resource)].units - taken(kernel.locks.holds, Int(resource))
+  claim can_hold_back(kernel.declared, kernel.declared.jobs[Int(top)], resource, job)
+  claim any hold in kernel.locks.holds {
+    hold.job == top and hold.resource == resource and hold.units > 0
+  }
+
+  spec holds = kernel.locks.holds
+  spec declared = kernel.declared
+  prove every hold in holds {
+    hold.job == top or declared.deadline_of(top) < declared.deadline_of(hold.job)
+  }
+
+  prove taken(holds, Int(resource))
+    == held_by(holds, top, Int(resource)) + held_beneath(holds, declared, top, Int(resource))
+  prove held_by(holds, top, Int(resource)) > 0
+  beneath_is_within_needs(holds, declared, declared.deadline_of(top), resource, declared.jobs.size)
+  prove held_beneath(holds, declared, top, Int(resource))
+    == held_by_first(holds, declared, declared.deadline_of(top), resource, declared.jobs.size)
+}
+
+// While an urgent run waits, a job that isn't urgent only goes on in a hold that blocks the window.
+proof fn only_a_blocker_runs(kernel: Kernel, busy: Busy) {
+  require is_on_course(kernel, busy)
+
+  spec is_blocking = has_urgent_run(kernel, busy.deadline)
+    and not kernel.is_start_due()
+    and kernel.stack.depth == busy.depth
+  claim if is_blocking {
+    kernel.running() is some(top)
+      and (any hold in kernel.locks.holds {
+        hold.job == top and blocks(hold, kernel.declared, busy)
+      })
+      and kernel.locks.run_limit(top)
+        <= busy.ran + blocking_in(kernel.declared, busy.deadline - busy.start)
+  }
+
+  spec declared = kernel.declared
+  spec length = busy.deadline - busy.start
+  if is_blocking and kernel.running() is some(top) {
+    prove declared.deadline_of(top) > length
+    prove any first in kernel.queue.waiting() {
+      declared.deadline_of(first.job) <= length
+        and not passes_ceiling_test(kernel.locks.holds, declared, first.job)
+    }
+
+    prove every job in declared.jobs {
+      every r, need in job.needs {
+        if job.deadline <= length
+            and need > declared.resources[r].units - taken(kernel.locks.holds, r) {
+          any hold in kernel.locks.holds { hold.job == top and blocks(hold, declared, busy) }
+        }
+      }
+    } by {
+      shortage_is_foreseen(kernel, top, job, ResourceId(r))
+    }
+
+    run_limit_is_the_least(kernel.locks, declared, top)
+    prove every hold in kernel.locks.holds {
+      hold.job != top or kernel.locks.run_limit(top) <= hold.run_limit
+    }
+  }
+}
+
+// A run that's due at the deadline finishes with the window's spare left.
+proof fn ends_in_time(kernel: Kernel, busy: Busy) {
+  require is_on_course(kernel, busy)
+  claim kernel.now <= busy.deadline - spare_in(kernel.declared, busy.deadline - busy.start)
+
+  prove waiting_work(kernel.queue.waiting(), kernel.declared, busy.deadline) >= 0
+  prove started_work(kernel.stack.frames(), kernel.declared, busy.deadline) >= 0
+}
+
+// Each of these makes one of the kernel's calls, and shows that it stays on course.
+
+pub fn release_on_course(edit kernel: Kernel, job: JobId, busy: ProofOnly<Busy>) fails Refusal {
+  proved require is_on_course(kernel, busy), is_timed(kernel.declared)
+  claim is_on_course(kernel, busy)
+
+  kernel.release(job)
+  proof release_is_counted(
+    (old kernel).next_releases,
+    kernel.next_releases,
+    kernel.declared.jobs,
+    busy,
+    Int(job),
+    kernel.now,
+  )
+  prove is_in_order(kernel, busy)
+  prove keeps_to_blocking(kernel, busy)
+}
+
+pub fn dispatch_on_course(edit kernel: Kernel, busy: ProofOnly<Busy>) {
+  proved require is_on_course(kernel, busy)
+  claim stays_on_course(old kernel, kernel, busy)
+
+  kernel.dispatch()
+}
+
+pub fn advance_on_course(edit kernel: Kernel, ticks: Ticks, busy: ProofOnly<Busy>) fails Refusal {
+  proved require is_on_course(kernel, busy), is_timed(kernel.declared)
+  claim stays_on_course(old kernel, kernel, busy)
+
+  proof only_a_blocker_runs(kernel, busy)
+  kernel.advance(ticks)
+}
+
+pub fn lock_on_course(edit kernel: Kernel, resource: ResourceId, units: Size, busy: ProofOnly<Busy>)
+    fails Refusal {
+  proved require is_on_course(kernel, busy)
+  claim stays_on_course(old kernel, kernel, busy)
+
+  proof only_a_blocker_runs(kernel, busy)
+  kernel.lock(resource, units)
+}
+
+pub fn finish_on_course(edit kernel: Kernel, busy: ProofOnly<Busy>) -> Run fails Refusal {
+  proved require is_on_course(kernel, busy)
+  claim stays_on_course(old kernel, kernel, busy)
+
+  claim if succeeds and result.deadline == busy.deadline {
+    result.released >= busy.start
+      and result.finished <= busy.deadline - spare_in(kernel.declared, busy.deadline - busy.start)
+  }
+
+  proof only_a_blocker_runs(kernel, busy)
+  proof ends_in_time(kernel, busy)
+  kernel.finish()
+}
