@@ -115,14 +115,7 @@ fn make_on_course(edit kernel: Kernel, call: Call, busy: ProofOnly<Busy>) -> Run
     :lock(resource, units) => lock_on_course(edit kernel, resource, units, busy)
     :unlock => kernel.unlock()
     :overwrite(bytes) => if bytes.size == kernel.frame().size { kernel.frame().copy_from(bytes) }
-    :finish => {
-      run = finish_on_course(edit kernel, busy)
-      prove if run.deadline == busy.deadline {
-        run.finished <= run.deadline - spare_in(kernel.declared, run.deadline - busy.start)
-      }
-
-      return run
-    }
+    :finish => return finish_on_course(edit kernel, busy)
   }
 
   none

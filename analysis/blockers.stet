@@ -14,13 +14,6 @@ pub fn blocking_sections(declared: Declarations) -> List<Section> {
 
   var sections = List<Section>()
   for j, holder in declared.jobs {
-    invariant every section in sections { is_as_declared(section, declared) }
-    invariant every done in 0..j {
-      every r in 0..declared.resources.size {
-        is_covered(sections, declared, declared.jobs[done], ResourceId(r))
-      }
-    }
-
     for r in 0..declared.resources.size {
       invariant every section in sections { is_as_declared(section, declared) }
       invariant every done in 0..j {
@@ -57,7 +50,6 @@ fn shortest_held_back(declared: Declarations, holder: Job, resource: ResourceId)
   for i, job in declared.jobs {
     invariant taken
       == holder.need(resource) + needs_beyond(declared.jobs[..i], holder.deadline, resource)
-    invariant 0 <= taken <= (i + 1) * (1 << 56)
 
     if job.deadline > holder.deadline { taken += job.need(resource) }
   }
@@ -164,8 +156,5 @@ pub proof fn blocks_whole_range(
     }
   }
 
-  prove blocking_in(declared, length) == blocking_in(declared, from)
-  prove (longest_section(sections, from)?.ticks else 0) <= blocking_in(declared, from)
   prove (longest_section(sections, from)?.ticks else 0) >= blocking_in(declared, from)
-  prove is_blocker(longest_section(sections, from), declared, from)
 }

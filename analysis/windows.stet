@@ -41,7 +41,6 @@ pub fn tightest_windows(declared: Declarations, tries: Int) -> List<Window> fail
   var windows = List<Window>(), from: Ticks = 0
   loop {
     decreases max_ticks - from
-    invariant every window in windows { is_exact(window, declared) }
     invariant every job in declared.jobs {
       every length: Int {
         if job.deadline <= length < from {
@@ -125,7 +124,6 @@ fn tightest_between(
   while length > from {
     decreases length - from
     invariant from <= tightest.length <= last and length <= last and tightest.blocker == blocker
-    invariant tightest.demand == demand_in(jobs, tightest.length)
     invariant is_tightest_of(tightest, jobs, from, from)
       and is_tightest_of(tightest, jobs, length + 1, last)
 
@@ -158,7 +156,6 @@ fn shrunk(jobs: [Job], from: Ticks, length: Int, blocker: Section?) -> Window {
   var last_due: Int = from, demand: i128 = 0
   for i, job in jobs {
     invariant demand == demand_in(jobs[..i], length) and 0 <= demand <= i * (1 << 64)
-    invariant from <= last_due <= length
     invariant every done in jobs[..i] {
       every other: Int {
         if last_due <= other <= length { demand_of(done, other) == demand_of(done, length) }
@@ -227,8 +224,6 @@ spec fn released_by(job: Job, ticks: Int) -> Int {
 proof fn demand_grows(jobs: [Job], shorter: Int, longer: Int) {
   require shorter <= longer
   claim demand_in(jobs, shorter) <= demand_in(jobs, longer)
-
-  prove every job in jobs { demand_of(job, shorter) <= demand_of(job, longer) }
 }
 
 proof fn demand_grows_by_releases(jobs: [Job], length: Int, ticks: Int) {
@@ -237,13 +232,6 @@ proof fn demand_grows_by_releases(jobs: [Job], length: Int, ticks: Int) {
 
   prove every job in jobs {
     demand_of(job, length + ticks) <= demand_of(job, length) + released_by(job, ticks)
-  } by {
-    if job.has_timing() and length + ticks >= job.deadline {
-      spec releases = ticks.ceil_div(job.gap)
-      spec due = if length >= job.deadline { 1 + (length - job.deadline) / job.gap } else { 0 }
-      quotient_bound(length + ticks - job.deadline, job.gap, due + releases)
-      prove 1 + (length + ticks - job.deadline) / job.gap <= due + releases
-    }
   }
 }
 

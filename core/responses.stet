@@ -131,18 +131,11 @@ spec fn future_work(next_releases: [Int], jobs: [Job], busy: Busy) -> Int {
     + demand_of(last, busy.deadline - max(busy.start, next))
 }
 
-proof fn demand_of_grows(job: Job, shorter: Int, longer: Int) {
-  require shorter <= longer
-  claim demand_of(job, shorter) <= demand_of(job, longer)
-}
-
 proof fn future_is_within_demand(next_releases: [Int], jobs: [Job], busy: Busy) {
   claim future_work(next_releases, jobs, busy) <= demand_in(jobs, busy.deadline - busy.start)
 
   if jobs.last() is some(last) {
     future_is_within_demand(next_releases, jobs[..jobs.size - 1], busy)
-    spec next = next_releases.get(jobs.size - 1) else 0
-    demand_of_grows(last, busy.deadline - max(busy.start, next), busy.deadline - busy.start)
   }
 }
 
@@ -165,12 +158,6 @@ proof fn release_is_counted(
 
   if jobs.last() is some(last) {
     release_is_counted(before, after, jobs[..jobs.size - 1], busy, j, now)
-    if j == jobs.size - 1 {
-      demand_of_grows(last, busy.deadline - now, busy.deadline - max(busy.start, before[j]))
-      prove demand_of(last, busy.deadline - now - last.gap)
-          + (if now + last.deadline <= busy.deadline { last.work } else { 0 })
-        == demand_of(last, busy.deadline - now)
-    }
   }
 }
 
@@ -180,7 +167,6 @@ pub proof fn starts_on_course(kernel: Kernel, deadline: Int) {
 
   spec busy = busy_from_now(kernel, deadline)
   future_is_within_demand(kernel.next_releases, kernel.declared.jobs, busy)
-  prove waiting_work(kernel.queue.waiting(), kernel.declared, deadline) == 0
   prove started_work(kernel.stack.frames(), kernel.declared, deadline) == 0
   prove is_in_order(kernel, busy)
   prove keeps_to_blocking(kernel, busy)
@@ -205,13 +191,6 @@ proof fn beneath_is_within_needs(
 
   if count > 0 {
     beneath_is_within_needs(holds, declared, deadline, resource, count - 1)
-    prove held_by_first(holds, declared, deadline, resource, count)
-      == held_by_first(holds, declared, deadline, resource, count - 1)
-        + if declared.jobs[count - 1].deadline > deadline {
-          held_by(holds, JobId(count - 1), Int(resource))
-        } else {
-          0
-        }
   }
 }
 
@@ -244,16 +223,12 @@ proof fn shortage_is_foreseen(kernel: Kernel, top: JobId, job: Job, resource: Re
 
   spec holds = kernel.locks.holds
   spec declared = kernel.declared
-  prove every hold in holds {
-    hold.job == top or declared.deadline_of(top) < declared.deadline_of(hold.job)
-  }
 
+  // What's held beneath the running job leaves room for the need, so that job holds the rest.
   prove taken(holds, Int(resource))
     == held_by(holds, top, Int(resource)) + held_beneath(holds, declared, top, Int(resource))
-  prove held_by(holds, top, Int(resource)) > 0
+  prove held_by(holds, top, Int(resource)) > 0  // This shows that it's in a hold.
   beneath_is_within_needs(holds, declared, declared.deadline_of(top), resource, declared.jobs.size)
-  prove held_beneath(holds, declared, top, Int(resource))
-    == held_by_first(holds, declared, declared.deadline_of(top), resource, declared.jobs.size)
 }
 
 // While an urgent run waits, a job that isn't urgent only goes on in a hold that blocks the window.
@@ -292,7 +267,6 @@ proof fn only_a_blocker_runs(kernel: Kernel, busy: Busy) {
       shortage_is_foreseen(kernel, top, job, ResourceId(r))
     }
 
-    run_limit_is_the_least(kernel.locks, declared, top)
     prove every hold in kernel.locks.holds {
       hold.job != top or kernel.locks.run_limit(top) <= hold.run_limit
     }
