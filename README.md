@@ -103,7 +103,7 @@ These hold for any declarations, and any sequence of calls on a `Kernel`, as lon
 The proofs stop at `Kernel` and `Declarations`. They say nothing about `Simulation`, its `Report` or a run's `is_late` and `response_time`, or that a release will ever start, which is up to the jobs that run before it.
 
 ## What's only tested
-- **A start takes constant time.** test/constant_start.sh counts the instructions that `dispatch` runs on each of its paths, in an unoptimized build. They have to be the same whether there are 2, 30 or 1,000 each of nested jobs, waiting releases, resources, locks and bytes in a frame. The script needs valgrind, and is skipped without it. The compiler also checks that `dispatch` leaves the queue's upkeep to the next release or finish.
+- **A start takes constant time.** test/constant_time.sh counts the instructions that `dispatch` runs on each of its paths, in an unoptimized build. They have to be the same whether there are 2, 30 or 1,000 each of nested jobs, waiting releases, resources, locks and bytes in a frame. The script needs valgrind, and is skipped without it. The compiler also checks that `dispatch` leaves the queue's upkeep to the next release or finish.
 - **A kernel takes its memory when it's made.** Tests go right up to both of the limits above, and see that nothing is allocated.
 - **The kernel is compared with a slow model of the policy,** call by call. Besides what's proved, that checks which reason a refusal gives, and that no release is blocked by more than one critical section.
 - **The simulator is compared with a model that visits every tick.** That checks the order of events within a tick, each run, the report's totals after each run, and where a fault stops it.

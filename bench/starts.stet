@@ -1,5 +1,5 @@
 // Takes `dispatch` down each of its paths, in a system whose every dimension is the size that's
-// given. test/constant_start.sh counts the instructions that run inside `counted_dispatch`.
+// given. test/constant_time.sh counts the instructions that run inside `counted_dispatch`.
 
 import onestack { Declarations, JobId, Kernel, Need, ResourceId }
 

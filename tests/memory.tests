@@ -1,16 +1,19 @@
 // A kernel takes its memory when it's made. These tests go right up to the limits in README.md.
 
-import onestack { Declarations, JobId, Kernel, Need, ResourceId }
+import onestack { Declarations, JobId, Kernel, Need, ResourceId, Timing }
 import sim
 
 // Each job can preempt those before it, and needs a unit of every resource.
-fn nesting_jobs(job_count: Size, resource_count: Size) -> Declarations {
+fn nesting_jobs(job_count: Size, resource_count: Size, timing: Timing? = none) -> Declarations {
   var declared = Declarations.new()
   needs = List.filled_by(resource_count, _ => Need {
     resource: declared.add_resource("resource", job_count),
   })
 
-  for job in 0..job_count { _ = declared.add_job("job", job_count - job, 8, needs) }
+  for job in 0..job_count {
+    _ = declared.add_job("job", job_count - job, 8, needs, timing)
+  }
+
   declared
 }
 
@@ -34,7 +37,8 @@ test "no memory is asked for while there are as many waiting releases as jobs" {
 test "no memory is asked for while every job has started and holds all that it declared" {
   job_count: Size = each(1, 9, 129)
   resource_count: Size = each(1, 5)
-  var kernel = Kernel.new(nesting_jobs(job_count, resource_count))
+  timing: Timing? = if each(false, true) { Timing { gap: 1, work: 1 } } else { none }
+  var kernel = Kernel.new(nesting_jobs(job_count, resource_count, timing))
   allocated = sim.bytes_allocated(() => {
     for job in 0..job_count {
       kernel.release(JobId(job))
