@@ -131,8 +131,8 @@ fn tightest_between(
     window = shrunk(jobs, from, length, blocker)
     if window.is_tighter_than(tightest) { tightest = window }
 
-    // Shorter windows have no more demand than this one, so those longer than this have more to
-    // spare than the tightest.
+    // Shorter windows have no more demand than this one. So any of them that's longer than
+    // `longest_rival` has more to spare than the tightest, and can be skipped.
     longest_rival = tightest.spare() + window.demand + window.blocking()
     prove every shorter: Int {
       if shorter <= length { demand_in(jobs, shorter) <= window.demand }
