@@ -1,19 +1,22 @@
 # Notes
 
 ## Open questions about the spec
-- **Does "existing programs work unchanged" cover a `match` that lists every reason?** Timing's refusals are new cases of `Refusal` and `DeclarationError`, so such a `match` needs arms for them, or an `else`, before it compiles again. The other choice is failure types of their own, but a `Fault` would still have to hold them.
+- **How should the check count a job that's never preempted?** Its ticket doesn't mention the check, but rule 8 would break if the check ignored the mark. So a marked job's whole work counts as blocking, in every window that's shorter than its deadline. Marking a job can therefore turn a safe set into one that may be late.
+- **How should the check name such a job?** A `Blocker` always has a resource, and making that optional would stop existing programs from compiling. So the job is named in a new field, `marked_blocker`, and `blocker` is then none.
 
 ## Rules that must always hold
 1. A job that has started never waits for a resource. Whatever it declared is free when it asks.
 2. Jobs leave the stack in the reverse of the order in which they entered it.
 3. A job that was preempted finds every byte of its frame as it left it.
 4. The stack never grows past the bound that's computed from the declarations.
-5. The earliest deadline runs first, and only the ceiling test may hold it back.
+5. The earliest deadline runs first, and only the ceiling test may hold it back. Every waiting job fails that test while a marked job, one that's never preempted, is running.
 6. Admitting a start takes the same time however many jobs and resources there are. That covers the whole of `dispatch`: finding the earliest job, the ceiling test and making the frame.
 7. The blocking times and the deepest stack use that are reported are what really happened.
 8. However the kernel is driven, no run's response exceeds its job's response bound, so a safe set is never late.
 9. Every kernel call keeps the time that README.md gives it, and a refused call changes nothing.
 10. The check always ends, and never panics. It decides 100 jobs within seconds, if their gaps and deadlines are from 1,000 to 1,000,000 and their load is at most 99%.
+11. Once a marked job has started, no other job starts until it finishes.
+12. Marks cost nothing unless they're used: declarations with no marked job give the same answers as they did before there were marks, as fast.
 
 ## Other rules that a user would notice
 - Equal deadlines run in the order of their releases, and never preempt each other.
@@ -21,7 +24,7 @@
 - A job that finishes exactly at its deadline isn't late. A deadline of 0 and a frame of 0 bytes are allowed.
 - A job may lock a resource again while it holds some, up to its need in all. A lock of 0 units still has to be unlocked.
 - A job is refused if it lists a resource twice, or needs more units than the resource has.
-- An unlock isn't a finish. It lets a blocked job start at once, even if all that the holder has left to do is finish, and that job's time counts toward the holder's response.
+- An unlock isn't a finish. Unless the holder is marked, it lets a blocked job start at once, even if all that the holder has left to do is finish, and that job's time counts toward the holder's response.
 - Late and overlapping releases run to their end. Nothing is dropped or killed, and lateness is reported.
 - A running kernel may allocate, within the limits that README.md gives.
 - A fault ends only the call that it happens in, and the simulation can carry on.
@@ -32,3 +35,4 @@
 - A bad need or too large a stack is reported before a bad hold. Of several bad holds, the first is reported.
 - In a simulation, the whole of a `compute` is put to the job's work and holds when it's asked for. One that breaks them and would also pass the clock's limit faults then, for the clock.
 - The check names the first job without timing even if the set is overloaded, or too large to decide.
+- A change may add reasons to `Refusal` and `DeclarationError`. A caller that lists every reason then has to list the new ones.
