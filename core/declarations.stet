@@ -31,6 +31,8 @@ pub type Job {
   // preempt one whose relative deadline is longer.
   pub readonly deadline: Ticks,
   pub readonly frame_size: Size,
+  // Whether it's marked, so that no other job starts between its start and its finish.
+  pub readonly never_preempted: Bool,
   // The units that it may hold of each resource that was declared before it.
   internal readonly needs: List<Size>,
   // A job without timing has a gap of 0 and a work of `max_ticks`, which rule nothing out.
@@ -103,6 +105,7 @@ pub fn Declarations.add_resource(edit self, name: Str, units: Size = 1) -> Resou
 
 // Declares a job that has to finish within `deadline` ticks of each release, and that uses
 // `frame_size` bytes of the stack from its start to its finish. A kernel keeps it to its `timing`.
+// If it's `never_preempted`, nothing ever goes on top of its frame.
 pub fn Declarations.add_job(
   edit self,
   name: Str,
@@ -110,6 +113,7 @@ pub fn Declarations.add_job(
   frame_size: Size,
   needs: [Need] = [],
   timing: Timing? = none,
+  never_preempted: Bool = false,
 ) -> JobId fails DeclarationError {
   claim never panics
   claim terminates
@@ -126,6 +130,7 @@ pub fn Declarations.add_job(
       and @jobs[Int(result)].name == name
       and @jobs[Int(result)].deadline == deadline
       and @jobs[Int(result)].frame_size == frame_size
+      and @jobs[Int(result)].never_preempted == never_preempted
       and (every need in needs { @jobs[Int(result)].need(need.resource) == need.units })
       and every r, units in @jobs[Int(result)].needs { units == 0 or is_listed(needs, r) }
       and is_timed_as(@jobs[Int(result)], timing)
@@ -140,7 +145,17 @@ pub fn Declarations.add_job(
   growth = max(frame_size - largest, 0)
   if growth > max_stack_size - @stack_bound { fail :stack_too_large }
 
-  var job = Job { name, deadline, frame_size, needs: needed, gap: 0, work: max_ticks, holds: [] }
+  var job = Job {
+    name,
+    deadline,
+    frame_size,
+    never_preempted,
+    needs: needed,
+    gap: 0,
+    work: max_ticks,
+    holds: [],
+  }
+
   if timing is some(given) {
     job.gap = given.gap
     job.work = given.work

@@ -9,6 +9,7 @@ import ./locks {
   passes_ceiling_test, has_run_limits, rest_of_need_is_free, run_limit_is_the_least, start_has_room,
   taken,
 }
+import ./marked_runs { MarkedRun, MarkedRuns }
 import ./queue { Queue, Request }
 import ./stack { Frame, Stack }
 import ./ticks { Ticks, max_ticks }
@@ -22,6 +23,7 @@ pub type Kernel {
   queue: Queue,
   stack: Stack,
   locks: Locks,
+  marked_runs: MarkedRuns,
   // What really ran in each tick, which the blocking times are proved against. It takes no memory.
   timeline: ProofOnly<List<Int?>> = proof_only([]),
 }
@@ -161,7 +163,8 @@ pub fn Kernel.new(take declared: Declarations) -> Kernel {
   stack = Stack.new(declared.stack_bound, declared.jobs.size)
   locks = Locks.new(declared)
   next_releases = List.filled(declared.jobs.size, 0)
-  Kernel { declared, next_releases, queue, stack, locks }
+  marked_runs = MarkedRuns.new(declared.jobs.count(job => job.never_preempted))
+  Kernel { declared, next_releases, queue, stack, locks, marked_runs }
 }
 
 // Asks for the job to be run once, by its deadline from now. It may be released again before then,
@@ -196,11 +199,11 @@ pub fn Kernel.release(edit self, job: JobId) fails Refusal {
 // At one release each nanosecond, it takes 292 years to get here.
 fn too_many_releases() -> never { panic("a kernel can't count 2^63 releases") }
 
-// Only one job can block a release: the highest on the stack with a later deadline. It can't finish
-// first, so it's on top when the release starts, and all that it has run in between is blocking
-// time. That saves `advance` from visiting the jobs that wait.
+// Only one unmarked job can block a release: the highest on the stack with a later deadline. It
+// can't finish first, so it's on top when the release starts, and all that it has run in between is
+// blocking time. That saves `advance` from visiting the jobs that wait.
 fn Kernel.blocker_ran(self, deadline: Int) -> Ticks {
-  frames = @stack.frames()
+  frames = @stack.open_frames()
   later = frames.partition_point(frame => frame.request.deadline > deadline)
   if later > 0 { frames[later - 1].ran } else { 0 }
 }
@@ -235,8 +238,10 @@ pub fn Kernel.dispatch(edit self) -> ignorable JobId? {
     proof start_fits(self, request)
     proof start_has_room(@locks, @declared, request.job)
     @queue.take_first()
-    blocked = (@stack.top()?.ran else 0) - request.blocker_ran
-    @stack.push(request, @now, blocked, @declared.jobs[Int(request.job)].frame_size)
+    job = @declared.jobs[Int(request.job)]
+    by_unmarked = (@stack.top()?.ran else 0) - request.blocker_ran
+    by_marked = @marked_runs.blocked_next(released: request.deadline - job.deadline)
+    @stack.push(request, @now, by_unmarked + by_marked, job.frame_size, job.never_preempted)
   }
 
   @running()
@@ -269,6 +274,7 @@ fn Kernel.due_request(self) -> Request? {
   request = try @queue.first()
   proof ceiling_is_the_policys(@locks, @declared, request.job)
   if @stack.top() is some(top) and top.request.deadline <= request.deadline { return none }
+  if @stack.is_capped { return none }
   if @declared.jobs[Int(request.job)].deadline < @locks.ceiling() { request } else { none }
 }
 
@@ -401,6 +407,12 @@ pub fn Kernel.finish(edit self) -> ignorable Run fails Refusal {
   @queue.settle()
 
   deadline = frame.request.deadline
+  if @declared.jobs[Int(job)].never_preempted {
+    @marked_runs.add(MarkedRun { deadline, finished: @now })
+  }
+
+  @marked_runs.keep_later_than(@queue.first()?.deadline)
+
   released = deadline - @declared.jobs[Int(job)].deadline
   Run { job, released, started: frame.started, finished: @now, deadline, blocked: frame.blocked }
 }

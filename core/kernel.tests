@@ -365,3 +365,77 @@ test "time spent preempted counts toward neither work nor holds" {
   expect kernel.advance(9) fails :beyond_work
   kernel.advance(8)
 }
+
+test "nothing starts until a marked job finishes, and the wait counts as blocking" {
+  var declared = Declarations.new()
+  marked = declared.add_job("slow", 100, 4, never_preempted: true)
+  urgent = declared.add_job("fast", 10, 2)
+  var kernel = Kernel.new(declared)
+  kernel.start(marked)
+  kernel.advance(1)
+  kernel.release(urgent)
+  expect not kernel.is_start_due() and kernel.dispatch() == marked
+  expect kernel.unlock() fails :nothing_locked
+  kernel.advance(5)
+  expect kernel.finish().finished == 6
+
+  expect kernel.dispatch() == urgent
+  kernel.advance(2)
+  expect kernel.finish()
+    == Run { job: urgent, released: 1, started: 6, finished: 8, deadline: 11, blocked: 5 }
+  expect kernel.deepest_stack() == 4
+}
+
+test "a marked job's unlock lets nobody in" {
+  var declared = Declarations.new()
+  needs = [Need { resource: declared.add_resource("bus") }]
+  marked = declared.add_job("marked", 100, 4, needs, never_preempted: true)
+  urgent = declared.add_job("urgent", 10, 2, needs)
+  var kernel = Kernel.new(declared)
+  kernel.start(marked)
+  kernel.lock(bus)
+  kernel.release(urgent)
+  kernel.advance(2)
+  kernel.unlock()
+  expect kernel.dispatch() == marked
+  kernel.advance(3)
+  kernel.finish()
+  expect kernel.dispatch() == urgent and kernel.finish().blocked == 5
+}
+
+test "a marked job is kept to its timing" {
+  var declared = Declarations.new()
+  job = declared.add_job("only", 10, 0, timing: Timing { gap: 10, work: 4 }, never_preempted: true)
+  var kernel = Kernel.new(declared)
+  kernel.start(job)
+  expect kernel.advance(5) fails :beyond_work
+  kernel.advance(4)
+  expect kernel.release(job) fails :too_soon
+}
+
+test "a release's blocking outlasts the marked jobs that run ahead of it" {
+  var declared = Declarations.new()
+  for deadline in [100, 50, 10] {
+    _ = declared.add_job("job", deadline, 0, never_preempted: true)
+  }
+
+  urgent = declared.add_job("urgent", 1, 0)
+  var kernel = Kernel.new(declared)
+  kernel.start(slow)
+  kernel.release(medium)
+  kernel.advance(3)
+  kernel.release(fast)
+  kernel.advance(4)
+  kernel.finish()
+
+  expect kernel.dispatch() == fast
+  kernel.release(urgent)
+  kernel.release(medium)
+  kernel.advance(2)
+  expect kernel.finish().blocked == 4
+  for (job, blocked) in [(urgent, 2), (medium, 7), (medium, 0)] {
+    expect kernel.dispatch() == job
+    kernel.advance(1)
+    expect kernel.finish().blocked == blocked
+  }
+}

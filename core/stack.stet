@@ -21,8 +21,11 @@ pub type Stack {
   pub readonly depth: Size = 0,
   // The most bytes that have been in use at once.
   pub readonly deepest: Size = 0,
+  // Whether the top frame is one that nothing may go on top of.
+  pub readonly is_capped: Bool = false,
 }
   claim @depth <= @slots.size
+  claim if @is_capped { @depth > 0 }
   claim every frame in @frames() { frame.base <= frame.end <= @deepest }
   claim @deepest <= @bytes.size
   // No byte is wasted between frames.
@@ -43,6 +46,9 @@ pub fn Stack.new(size: Size, max_depth: Size) -> Stack {
 // The frames, from the oldest to the newest.
 pub fn Stack.frames(self) -> [Frame] { @slots[..@depth] }
 
+// The frames that others may go on top of.
+pub fn Stack.open_frames(self) -> [Frame] { @slots[..@depth - Int(@is_capped)] }
+
 pub fn Stack.top(self) -> Frame? { try @frames().last() }
 
 // The number of bytes that are in use.
@@ -57,12 +63,20 @@ pub fn Stack.top_bytes(self) -> edit [u8] {
 }
 
 // The new frame's bytes aren't cleared, since that would take time that grows with its size.
-pub fn Stack.push(edit self, request: Request, started: Ticks, blocked: Int, size: Size) {
-  require @depth < @slots.size, size <= @bytes.size - @used()
+pub fn Stack.push(
+  edit self,
+  request: Request,
+  started: Ticks,
+  blocked: Int,
+  size: Size,
+  is_cap: Bool,
+) {
+  require not @is_capped, @depth < @slots.size, size <= @bytes.size - @used()
 
   base = @used()
   @slots[@depth] = Frame { request, started, blocked, base, end: base + size }
   @depth += 1
+  @is_capped = is_cap
   @deepest = max(@deepest, base + size)
 }
 
@@ -75,5 +89,6 @@ pub fn Stack.pop(edit self) -> Frame {
   require @depth > 0
 
   @depth -= 1
+  @is_capped = false
   @slots[@depth]
 }

@@ -56,6 +56,26 @@ test "no memory is asked for while every job has started and holds all that it d
   expect allocated == 0 and kernel.deepest_stack() == 8 * job_count
 }
 
+test "no memory is asked for while each marked job blocks the next" {
+  job_count: Size = each(1, 9, 1025)
+  var declared = Declarations.new()
+  for job in 0..job_count {
+    _ = declared.add_job("job", job_count - job, 8, never_preempted: true)
+  }
+
+  var kernel = Kernel.new(declared)
+  allocated = sim.bytes_allocated(() => {
+    kernel.release(JobId(0))
+    for run in 1..=3 * job_count {
+      kernel.dispatch()
+      kernel.release(JobId(run % job_count))
+      kernel.finish()
+    }
+  })
+
+  expect allocated == 0
+}
+
 test "past those limits, a kernel grows and loses nothing" {
   var kernel = Kernel.new(nesting_jobs(1, 1))
   expect sim.bytes_allocated(() => {

@@ -2,7 +2,9 @@
 
 import onestack { JobId, Kernel, Refusal, ResourceId }
 import random
-import ./policy { Instance, Model, declarations_for, random_model, random_timed_model }
+import ./policy {
+  Instance, Model, declarations_for, random_model, random_timed_model, with_random_marks,
+}
 
 fn release(edit model: Model, edit kernel: Kernel, job: Int) {
   expect refusal_of(() => kernel.release(JobId(job))) == model.release(job)
@@ -15,6 +17,12 @@ fn dispatch(edit model: Model, edit kernel: Kernel) {
     expect kernel.frame().size == model.jobs[instance.job].frame_size
     model.started.push(Instance { ..instance, started: model.now, frame: copy kernel.frame() })
     model.deepest = max(model.deepest, model.stack_used())
+
+    // The whole of a marked job's run counts as one critical section.
+    if model.jobs[instance.job].never_preempted {
+      model.section_count += 1
+      model.started[model.started.size - 1].section = model.section_count
+    }
   }
 
   expect running == model.started.last().map(instance => JobId(instance.job))
@@ -41,7 +49,8 @@ fn advance(edit model: Model, edit kernel: Kernel, ticks: Size) {
       instance.blocked_by.add(running.section)
 
       // Nobody is blocked outside a critical section, or by more than one.
-      expect not running.locks.is_empty() and instance.blocked_by.size == 1
+      expect model.jobs[running.job].never_preempted or not running.locks.is_empty()
+      expect instance.blocked_by.size == 1
     }
   }
 }
@@ -66,7 +75,7 @@ fn lock(edit model: Model, edit kernel: Kernel, resource: Int, units: Size) {
   }
 
   expect refusal is none and units <= free
-  if running.locks.is_empty() {
+  if running.locks.is_empty() and not model.jobs[running.job].never_preempted {
     model.section_count += 1
     running.section = model.section_count
   }
@@ -157,5 +166,12 @@ test "the kernel agrees with the model, call by call" (seed: u64) {
 test "they also agree when jobs have timing" (seed: u64) {
   var rng = random.new(seed)
   model = random_timed_model(edit rng)
+  expect_agreement(edit rng, model)
+}
+
+test "they also agree when some jobs are never preempted" (seed: u64) {
+  var rng = random.new(seed)
+  unmarked = if rng.below(2) == 0 { random_model(edit rng) } else { random_timed_model(edit rng) }
+  model = with_random_marks(edit rng, unmarked)
   expect_agreement(edit rng, model)
 }

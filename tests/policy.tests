@@ -4,7 +4,13 @@
 import onestack { Declarations, HoldLimit, JobId, Need, Refusal, ResourceId, Run, Timing }
 import random
 
-pub data ModelJob { deadline: Int, frame_size: Size, needs: List<Size>, timing: Timing? = none }
+pub data ModelJob {
+  deadline: Int,
+  frame_size: Size,
+  needs: List<Size>,
+  timing: Timing? = none,
+  never_preempted: Bool = false,
+}
 
 pub data Instance {
   job: Int,
@@ -74,7 +80,9 @@ pub fn Model.free(self, resource: Int) -> Int {
 pub fn Model.stack_used(self) -> Int { @started.sum(instance => @jobs[instance.job].frame_size) }
 
 // A job may start if its needs can be met, and so can those of any job with a deadline as short.
+// None may between a marked job's start and its finish.
 fn Model.passes_ceiling_test(self, job: Int) -> Bool {
+  if @started.any(instance => @jobs[instance.job].never_preempted) { return false }
   for other in @jobs {
     for resource, need in other.needs {
       if other.deadline <= @jobs[job].deadline and need > @free(resource) { return false }
@@ -132,6 +140,13 @@ pub fn random_model(edit rng: random.Rng) -> Model {
   Model { units, jobs }
 }
 
+// Marks a few of the jobs as never preempted, or most, or all.
+pub fn with_random_marks(edit rng: random.Rng, take model: Model) -> Model {
+  quarters = 1 + rng.below(4)
+  for edit job in model.jobs { job.never_preempted = rng.below(4) < quarters }
+  model
+}
+
 // Some of the resources are left without a hold.
 pub fn random_timing(edit rng: random.Rng, resource_count: Size, gap: Int, work: Int) -> Timing {
   var holds = List<HoldLimit>()
@@ -165,7 +180,14 @@ pub fn declarations_for(model: Model) -> Declarations {
   for job in model.jobs {
     needs =
       List.filled_by(job.needs.size, i => Need { resource: ResourceId(i), units: job.needs[i] })
-    _ = declared.add_job("job", job.deadline, job.frame_size, needs, job.timing)
+    _ = declared.add_job(
+      "job",
+      job.deadline,
+      job.frame_size,
+      needs,
+      job.timing,
+      job.never_preempted,
+    )
   }
 
   declared

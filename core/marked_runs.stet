@@ -1,0 +1,37 @@
+// A job that's never preempted finishes before the releases that it has blocked can start. This
+// remembers its run until they have, so that a finish needn't visit them.
+
+import ./ticks { Ticks }
+
+pub data MarkedRun { deadline: Int, finished: Ticks }
+
+// A run is only kept while an earlier deadline waits, so any that finishes meanwhile is earlier
+// too. That means that no job is here twice.
+pub type MarkedRuns { pub readonly runs: List<MarkedRun> }
+  claim every i in 0..@runs.size {
+    every j in 0..i { @runs[i].deadline < @runs[j].deadline }
+  }
+
+pub fn MarkedRuns.new(capacity: Size) -> MarkedRuns {
+  var runs = List<MarkedRun>()
+  runs.reserve(capacity)
+  MarkedRuns { runs }
+}
+
+pub fn MarkedRuns.add(edit self, run: MarkedRun) {
+  proved require every kept in @runs { run.deadline < kept.deadline }
+
+  @runs.push(run)
+}
+
+// Forgets the runs that can't have blocked any release that still waits. `earliest` is the earliest
+// deadline of those, if there are any.
+pub fn MarkedRuns.keep_later_than(edit self, earliest: Int?) {
+  @runs.truncate(@runs.partition_point(run => earliest is some(first) and run.deadline > first))
+}
+
+// How long one of these runs blocked the release that starts next. Only the last can have, and it
+// ran without a break from before that release.
+pub fn MarkedRuns.blocked_next(self, released: Ticks) -> Ticks {
+  if @runs.last() is some(run) and run.finished > released { run.finished - released } else { 0 }
+}
