@@ -43,5 +43,6 @@ pub type Simulation = simulator.Simulation
 pub type Analysis = analysis.Analysis
 pub type Blocker = analysis.Blocker
 pub type JobAnalysis = analysis.JobAnalysis
+pub type MarkedBlocker = analysis.MarkedBlocker
 pub type MissingTiming = analysis.MissingTiming
 pub type Verdict = analysis.Verdict

@@ -3,7 +3,7 @@
 import unicode
 import ../core/declarations { Declarations, Job, JobId, ResourceId }
 import ../core/ticks { Ticks }
-import ./definitions { blocking_in, can_block, demand_in, spare_in }
+import ./definitions { blocking_in, blocks_by_mark, can_block, demand_in, spare_in }
 import ./load { exceeds_one, is_overloaded }
 import ./windows { Window, is_exact, tightest_windows }
 
@@ -27,11 +27,14 @@ pub data JobAnalysis {
   window: Int,
   demand: i128,
   blocking: Ticks,
-  // This is none if the blocking is 0.
+  // One of these says where the blocking comes from, unless it's 0: a hold, or a marked job's work.
   blocker: Blocker?,
+  marked_blocker: MarkedBlocker? = none,
 }
 
 pub data Blocker { job: JobId, job_name: Text, resource: ResourceId, resource_name: Text }
+
+pub data MarkedBlocker { job: JobId, job_name: Text }
 
 // The first job that was declared without timing.
 pub data MissingTiming { job: JobId, name: Text }
@@ -99,6 +102,17 @@ fn tightest_for(job: Job, windows: [Window]) -> Window {
 }
 
 fn figures(declared: Declarations, job: Job, window: Window) -> JobAnalysis {
+  var blocker: Blocker? = none, marked_blocker: MarkedBlocker? = none
+  if window.blocker is some(section) {
+    job_name = declared.jobs[Int(section.job)].name
+    if section.resource is some(resource) {
+      resource_name = declared.resources[Int(resource)].name
+      blocker = Blocker { job: section.job, job_name, resource, resource_name }
+    } else {
+      marked_blocker = MarkedBlocker { job: section.job, job_name }
+    }
+  }
+
   JobAnalysis {
     name: job.name,
     deadline: job.deadline,
@@ -107,12 +121,8 @@ fn figures(declared: Declarations, job: Job, window: Window) -> JobAnalysis {
     window: window.length,
     demand: window.demand,
     blocking: window.blocking(),
-    blocker: window.blocker.map(section => Blocker {
-      job: section.job,
-      job_name: declared.jobs[Int(section.job)].name,
-      resource: section.resource,
-      resource_name: declared.resources[Int(section.resource)].name,
-    }),
+    blocker,
+    marked_blocker,
   }
 }
 
@@ -138,7 +148,9 @@ Analysis is Shown {
 
 fn JobAnalysis.cells(self) -> List<Text> {
   numbers: List<i128> = [@deadline, @spare, @response_bound, @window, @demand, @blocking]
-  blocker = @blocker.map(by => "{by.job_name} on {by.resource_name}") else "nobody"
+  blocker = @blocker.map(by => "{by.job_name} on {by.resource_name}")
+    else @marked_blocker.map(by => "{by.job_name}, never preempted")
+    else "nobody"
   [@name] + numbers.map(number => "{number}") + [blocker]
 }
 
@@ -163,7 +175,14 @@ spec fn are_figures_of(shown: JobAnalysis, job: Job, declared: Declarations) -> 
           or (shown.spare == spare_in(declared, length) and shown.window <= length)
       }
     })
-    and (shown.blocker is none) == (shown.blocking == 0)
+    and (shown.blocker is none and shown.marked_blocker is none) == (shown.blocking == 0)
+    and (if shown.marked_blocker is some(blocker) {
+      shown.blocker is none
+        and declared.jobs.get(Int(blocker.job)) is some(marked)
+        and marked.name == blocker.job_name
+        and blocks_by_mark(marked, shown.window)
+        and marked.work == shown.blocking
+    })
     and if shown.blocker is some(blocker) {
       declared.jobs.get(Int(blocker.job)) is some(holder)
         and holder.name == blocker.job_name

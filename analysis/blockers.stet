@@ -1,21 +1,34 @@
-// Which holds can block a window.
+// Which holds and marked jobs can block a window.
 
 import ../core/declarations { Declarations, Job, JobId, ResourceId }
 import ../core/ticks { Ticks }
-import ./definitions { blocking_in, can_block, can_hold_back, needs_beyond }
+import ./definitions { blocking_in, blocks_by_mark, can_block, can_hold_back, needs_beyond }
 
 // A job's hold of a resource. It can block the windows from `from`, which is the shortest deadline
-// that it can hold back, up to just short of `until`, which is the job's own.
-pub data Section { job: JobId, resource: ResourceId, ticks: Ticks, from: Ticks, until: Ticks }
+// that it can hold back, up to just short of `until`, which is the job's own. A section with no
+// resource is the whole of a marked job's run.
+pub data Section { job: JobId, resource: ResourceId?, ticks: Ticks, from: Ticks, until: Ticks }
 
-// The holds that can block any window, in the order of their jobs and then their resources.
+// The sections that can block any window, in the order of their jobs and then their resources. A
+// job's whole run comes before its holds.
 pub fn blocking_sections(declared: Declarations) -> List<Section> {
   claim are_the_sections(result, declared)
 
   var sections = List<Section>()
   for j, holder in declared.jobs {
+    if holder.never_preempted and holder.work > 0 {
+      sections.push(Section {
+        job: JobId(j),
+        resource: none,
+        ticks: holder.work,
+        from: 0,
+        until: holder.deadline,
+      })
+    }
+
     for r in 0..declared.resources.size {
       invariant every section in sections { is_as_declared(section, declared) }
+      invariant every done in 0..j + 1 { is_mark_covered(sections, declared.jobs[done]) }
       invariant every done in 0..j {
         every other in 0..declared.resources.size {
           is_covered(sections, declared, declared.jobs[done], ResourceId(other))
@@ -94,6 +107,7 @@ pub fn longest_section(sections: [Section], length: Int) -> Section? {
 
 pub spec fn are_the_sections(sections: [Section], declared: Declarations) -> Bool {
   (every section in sections { is_as_declared(section, declared) })
+    and (every job in declared.jobs { is_mark_covered(sections, job) })
     and every holder in declared.jobs {
       every r in 0..declared.resources.size {
         is_covered(sections, declared, holder, ResourceId(r))
@@ -102,13 +116,19 @@ pub spec fn are_the_sections(sections: [Section], declared: Declarations) -> Boo
 }
 
 spec fn is_as_declared(section: Section, declared: Declarations) -> Bool {
+  every length: Int {
+    if section.from <= length < section.until { is_able_to_block(section, declared, length) }
+  }
+}
+
+spec fn is_able_to_block(section: Section, declared: Declarations, length: Int) -> Bool {
   declared.jobs.get(Int(section.job)) is some(holder)
-    and 0 <= Int(section.resource) < declared.resources.size
-    and 0 < section.ticks == holder.hold(section.resource)
-    and every length: Int {
-      if section.from <= length < section.until {
-        can_block(declared, holder, section.resource, length)
-      }
+    and if section.resource is some(resource) {
+      0 <= Int(resource) < declared.resources.size
+        and 0 < section.ticks == holder.hold(resource)
+        and can_block(declared, holder, resource, length)
+    } else {
+      0 < section.ticks == holder.work and blocks_by_mark(holder, length)
     }
 }
 
@@ -128,15 +148,19 @@ spec fn is_covered(
   }
 }
 
-// The blocking is the longest that there is, and names a hold that can cause it, unless it's 0.
+// The same goes for a marked job's whole run.
+spec fn is_mark_covered(sections: [Section], job: Job) -> Bool {
+  if job.never_preempted and job.work > 0 {
+    any section in sections {
+      section.from == 0 and section.until == job.deadline and section.ticks == job.work
+    }
+  }
+}
+
+// The blocking is the longest that there is, and names a section that can cause it, unless it's 0.
 pub spec fn is_blocker(blocker: Section?, declared: Declarations, length: Int) -> Bool {
   (blocker?.ticks else 0) == blocking_in(declared, length)
-    and if blocker is some(section) {
-      declared.jobs.get(Int(section.job)) is some(holder)
-        and 0 <= Int(section.resource) < declared.resources.size
-        and 0 < section.ticks == holder.hold(section.resource)
-        and can_block(declared, holder, section.resource, length)
-    }
+    and if blocker is some(section) { is_able_to_block(section, declared, length) }
 }
 
 // The longest section at one length is the blocker of every window from there to the next deadline.

@@ -15,9 +15,13 @@ pub spec fn demand_of(job: Job, length: Int) -> Int {
   job.work * (1 + (length - job.deadline) / job.gap)
 }
 
-// The longest hold that can block a window of this length.
+// The longest hold, or work of a marked job, that can block a window of this length.
 pub spec fn blocking_in(declared: Declarations, length: Int) -> Int {
   claim result >= 0
+  claim every job in declared.jobs {
+    if blocks_by_mark(job, length) { job.work <= result }
+  }
+
   claim every holder in declared.jobs {
     every r in 0..declared.resources.size {
       if can_block(declared, holder, ResourceId(r), length) { holder.hold(ResourceId(r)) <= result }
@@ -25,13 +29,15 @@ pub spec fn blocking_in(declared: Declarations, length: Int) -> Int {
   }
 
   claim result == 0 or any holder in declared.jobs {
-    any r in 0..declared.resources.size {
-      can_block(declared, holder, ResourceId(r), length) and holder.hold(ResourceId(r)) == result
-    }
+    (blocks_by_mark(holder, length) and holder.work == result)
+      or any r in 0..declared.resources.size {
+        can_block(declared, holder, ResourceId(r), length) and holder.hold(ResourceId(r)) == result
+      }
   }
 
   var longest = 0
   for holder in declared.jobs {
+    if blocks_by_mark(holder, length) { longest = max(longest, holder.work) }
     for r in 0..declared.resources.size {
       if can_block(declared, holder, ResourceId(r), length) {
         longest = max(longest, holder.hold(ResourceId(r)))
@@ -40,6 +46,11 @@ pub spec fn blocking_in(declared: Declarations, length: Int) -> Int {
   }
 
   longest
+}
+
+// A marked job holds back every other, whatever their needs.
+pub spec fn blocks_by_mark(job: Job, length: Int) -> Bool {
+  job.never_preempted and 0 <= length < job.deadline
 }
 
 // The holder's deadline exceeds the length, and it can hold back a job whose deadline doesn't.

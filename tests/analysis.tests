@@ -162,3 +162,47 @@ test "the result prints as a table with names, or as just the verdict if there a
   expect "{Analysis.of(independent([(1, 1, 2)]))}" == "verdict: overloaded"
   expect "{Analysis.of(motor_and_log(9), max_steps: 0)}" == "verdict: undecided"
 }
+
+fn motor_and_marked_log(log_work: Int, shares_bus: Bool) -> Declarations {
+  var declared = Declarations.new()
+  needs = [Need { resource: declared.add_resource("bus"), units: Int(shares_bus) }]
+  _ = declared.add_job("motor", 10, 0, needs, Timing { gap: 10, work: 2 })
+  _ = declared.add_job(
+    "log",
+    100,
+    0,
+    needs,
+    Timing { gap: 1000, work: log_work },
+    never_preempted: true,
+  )
+  declared
+}
+
+test "a marked job blocks for its whole work, and is named before a hold of its own that's as long" {
+  shares_bus = each(false, true)
+  expect Analysis.of(motor_and_marked_log(8, shares_bus)).verdict == :safe
+  expect Analysis.of(motor_and_marked_log(0, shares_bus)).jobs[0].marked_blocker is none
+
+  analysis = Analysis.of(motor_and_marked_log(9, shares_bus))
+  expect analysis.jobs[0].marked_blocker?.job == log and analysis.jobs[0].blocker is none
+  expect "{analysis}" == """
+    job    deadline  spare  response bound  window  demand  blocking  blocked by
+    motor        10     -1              11      10       2         9  log, never preempted
+    log         100     71              29     100      29         0  nobody
+    verdict: may be late
+    """
+}
+
+test "a marked job that shares nothing can really make another late" {
+  var kernel = Kernel.new(motor_and_marked_log(9, shares_bus: false))
+  kernel.release(log)
+  kernel.dispatch()
+  kernel.release(motor)
+  kernel.advance(9)
+  kernel.finish()
+  kernel.dispatch()
+  kernel.advance(2)
+  run = kernel.finish()
+  expect run.is_late()
+    and run.response_time() == Analysis.of(kernel.declared).jobs[0].response_bound
+}

@@ -1,8 +1,8 @@
 // The check against a model that tries every window, and against kernels that try to be late.
 
-import onestack { Analysis, Blocker, JobAnalysis, JobId, Kernel, ResourceId, Timing }
+import onestack { Analysis, Blocker, JobAnalysis, JobId, Kernel, MarkedBlocker, ResourceId, Timing }
 import random
-import ./policy { Model, ModelJob, declarations_for, hold_of, random_timing }
+import ./policy { Model, ModelJob, declarations_for, hold_of, random_timing, with_random_marks }
 
 // Every gap divides this.
 const hyperperiod = 120
@@ -61,9 +61,15 @@ fn can_hold_back(model: Model, holder: ModelJob, other: ModelJob, resource: Int)
     and model.units[resource] < holder.needs[resource] + other.needs[resource] + longer
 }
 
-fn blocking(model: Model, length: Int) -> (Int, Blocker?) {
-  var longest = 0, blocker: Blocker? = none
+fn blocking(model: Model, length: Int) -> (Int, Blocker?, MarkedBlocker?) {
+  var longest = 0, blocker: Blocker? = none, marked_blocker: MarkedBlocker? = none
   for j, holder in model.jobs {
+    if holder.never_preempted and holder.deadline > length and timing_of(holder).work > longest {
+      longest = timing_of(holder).work
+      blocker = none
+      marked_blocker = MarkedBlocker { job: JobId(j), job_name: "job" }
+    }
+
     for r in 0..model.units.size {
       hold = hold_of(timing_of(holder), r)
       if hold > longest
@@ -72,6 +78,7 @@ fn blocking(model: Model, length: Int) -> (Int, Blocker?) {
             job => job.deadline <= length and can_hold_back(model, holder, job, r)
           ) {
         longest = hold
+        marked_blocker = none
         blocker = Blocker {
           job: JobId(j),
           job_name: "job",
@@ -82,7 +89,7 @@ fn blocking(model: Model, length: Int) -> (Int, Blocker?) {
     }
   }
 
-  (longest, blocker)
+  (longest, blocker, marked_blocker)
 }
 
 // Past the longest deadline, each hyperperiod has no less to spare than the one before.
@@ -97,7 +104,7 @@ fn expected_analysis(model: Model) -> Analysis {
       if spares[length] < spares[window] { window = length }
     }
 
-    (ticks, blocker) = blocking(model, window)
+    (ticks, blocker, marked_blocker) = blocking(model, window)
     JobAnalysis {
       name: "job",
       deadline: job.deadline,
@@ -107,6 +114,7 @@ fn expected_analysis(model: Model) -> Analysis {
       demand: demand(model, window),
       blocking: ticks,
       blocker,
+      marked_blocker,
     }
   })
 
@@ -160,6 +168,19 @@ test "however a kernel is driven, no response exceeds its bound" (seed: u64) {
   for _ in 0..5 {
     model = random_set(edit rng)
     analysis = Analysis.of(declarations_for(model))
+    if not analysis.jobs.is_empty() { expect_bounds_are_kept(edit rng, model, analysis) }
+  }
+}
+
+test "with marked jobs, the check still agrees with the model, and its bounds are kept" (
+  seed: u64,
+) {
+  var rng = random.new(seed)
+  for _ in 0..5 {
+    unmarked = random_set(edit rng)
+    model = with_random_marks(edit rng, unmarked)
+    analysis = Analysis.of(declarations_for(model))
+    expect analysis == expected_analysis(model)
     if not analysis.jobs.is_empty() { expect_bounds_are_kept(edit rng, model, analysis) }
   }
 }
