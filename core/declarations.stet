@@ -42,12 +42,18 @@ pub type Job {
   holds: List<Ticks>,
 }
 
+// The most bytes that are in use while a marked job with this relative deadline runs.
+type Peak { deadline: Ticks, bytes: Size }
+
 pub type Declarations {
   pub readonly resources: List<Resource> = [],
   pub readonly jobs: List<Job> = [],
-  // The largest frame for each relative deadline. Jobs that share a deadline can't preempt each
-  // other, so only one of them is ever on the stack.
+  // The largest unmarked frame for each relative deadline. Jobs that share a deadline can't preempt
+  // each other, so only one of them is ever on the stack.
   largest_frames: Map<Ticks, Size> = Map(),
+  unmarked_bound: Size = 0,
+  // There's one for each marked job.
+  peaks: List<Peak> = [],
   // The most bytes that the shared stack can ever need.
   pub readonly stack_bound: Size = 0,
 }
@@ -55,13 +61,27 @@ pub type Declarations {
   claim every job in @jobs { job.has_timing() or is_timed_as(job, none) }
   claim every r, resource in @resources { is_called_for(resource.ceilings, r, @jobs) }
   claim every job in @jobs {
-    @largest_frames.get(job.deadline) is some(size) and job.frame_size <= size
+    job.never_preempted
+      or (@largest_frames.get(job.deadline) is some(size) and job.frame_size <= size)
   }
   // So the bound isn't padded: each of its terms is the frame of some job.
   claim every deadline, size in @largest_frames {
-    any job in @jobs { job.deadline == deadline and job.frame_size == size }
+    any job in @jobs {
+      not job.never_preempted and job.deadline == deadline and job.frame_size == size
+    }
   }
-  claim @stack_bound == @largest_frames.values().sum() and @stack_bound <= max_stack_size
+  claim @unmarked_bound == @largest_frames.values().sum()
+  claim every job in @jobs {
+    if job.never_preempted {
+      any peak in @peaks { is_peak_of(peak, job, @largest_frames) }
+    }
+  }
+  claim every peak in @peaks {
+    any job in @jobs {
+      job.never_preempted and is_peak_of(peak, job, @largest_frames)
+    }
+  }
+  claim is_largest(@stack_bound, @unmarked_bound, @peaks) and @stack_bound <= max_stack_size
 
 pub type DeclarationError =
   | unknown_resource(ResourceId)
@@ -119,10 +139,9 @@ pub fn Declarations.add_job(
   claim terminates
 
   // It's only refused for a bad need or hold, or if the bound would be too large.
-  spec replaced = (old @largest_frames).get(deadline) else 0
   claim succeeds
     == (are_valid(needs, old @resources)
-      and old @stack_bound - replaced + frame_size <= max_stack_size
+      and (old self).has_room_for(deadline, frame_size, never_preempted)
       and if timing is some(given) { has_valid_holds(given, needs) })
   claim if fails { identical(self, old self) }
   claim if succeeds {
@@ -143,7 +162,13 @@ pub fn Declarations.add_job(
   needed = units_by_resource(@resources, needs)
   largest = @largest_frames.get(deadline) else 0
   growth = max(frame_size - largest, 0)
-  if growth > max_stack_size - @stack_bound { fail :stack_too_large }
+  deepest = if never_preempted {
+    @bytes_beneath(deadline) + frame_size
+  } else {
+    @deepest_through(deadline) + growth
+  }
+
+  if deepest > max_stack_size { fail :stack_too_large }
 
   var job = Job {
     name,
@@ -162,11 +187,40 @@ pub fn Declarations.add_job(
     job.holds = holds_by_resource(@resources.size, needs, given)
   }
 
-  @largest_frames[deadline] = largest + growth
-  @stack_bound += growth
+  if never_preempted {
+    @peaks.push(Peak { deadline, bytes: deepest })
+  } else {
+    @largest_frames[deadline] = largest + growth
+    @unmarked_bound += growth
+    for edit peak in @peaks {
+      if peak.deadline < deadline { peak.bytes += growth }
+    }
+  }
+
+  @stack_bound = max(@stack_bound, deepest)
   for index, units in job.needs { @resources[index].ceilings.add_need(units, deadline) }
   @jobs.push(job)
   JobId(@jobs.size - 1)
+}
+
+// The most bytes that can be in use when a job with this relative deadline starts.
+fn Declarations.bytes_beneath(self, deadline: Ticks) -> Int {
+  var bytes = 0
+  for other, size in @largest_frames {
+    if other > deadline { bytes += size }
+  }
+
+  bytes
+}
+
+// The largest of the bound's sums that count the unmarked frame with this relative deadline.
+fn Declarations.deepest_through(self, deadline: Ticks) -> Size {
+  var deepest = @unmarked_bound
+  for peak in @peaks {
+    if peak.deadline < deadline { deepest = max(deepest, peak.bytes) }
+  }
+
+  deepest
 }
 
 fn units_by_resource(resources: [Resource], needs: [Need]) -> List<Size> fails DeclarationError {
@@ -301,9 +355,39 @@ internal spec fn Declarations.frame_size_of(self, job: JobId) -> Int {
   @jobs.get(Int(job))?.frame_size else 0
 }
 
-// The most bytes that jobs with this relative deadline or a longer one can use together.
+// The most bytes that unmarked jobs with this relative deadline or a longer one can use together.
 internal spec fn Declarations.bound_down_to(self, deadline: Int) -> Int {
-  @largest_frames.entry_list().sum(entry => if entry.key >= deadline { entry.value } else { 0 })
+  sum_down_to(@largest_frames, deadline)
+}
+
+spec fn sum_down_to(frames: Map<Ticks, Size>, deadline: Int) -> Int {
+  frames.entry_list().sum(entry => if entry.key >= deadline { entry.value } else { 0 })
+}
+
+// It's the job's own frame, plus the largest unmarked one of each longer deadline.
+spec fn is_peak_of(peak: Peak, job: Job, frames: Map<Ticks, Size>) -> Bool {
+  peak.deadline == job.deadline
+    and peak.bytes == job.frame_size + sum_down_to(frames, job.deadline + 1)
+}
+
+spec fn is_largest(bound: Int, unmarked_bound: Int, peaks: [Peak]) -> Bool {
+  unmarked_bound <= bound
+    and (every peak in peaks { peak.bytes <= bound })
+    and (bound == unmarked_bound or any peak in peaks { bound == peak.bytes })
+}
+
+// With this job too, none of the bound's sums would pass the limit.
+spec fn Declarations.has_room_for(self, deadline: Ticks, frame_size: Int, is_marked: Bool) -> Bool {
+  if is_marked {
+    return frame_size + @bound_down_to(deadline + 1) <= max_stack_size
+  }
+
+  spec room = max_stack_size + (@largest_frames.get(deadline) else 0) - frame_size
+  @largest_frames.values().sum() <= room and every job in @jobs {
+    if job.never_preempted and job.deadline < deadline {
+      job.frame_size + @bound_down_to(job.deadline + 1) <= room
+    }
+  }
 }
 
 // The bound has room for a job's frame on top of those of all the jobs that it can preempt.

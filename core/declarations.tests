@@ -8,6 +8,53 @@ test "the stack bound counts the largest frame of each deadline once" {
   expect declared.stack_bound == 48 + 100
 }
 
+// Each job is a deadline, a frame size and whether it's marked.
+fn declare(jobs: [(Int, Int, Bool)]) -> Declarations {
+  var declared = Declarations.new()
+  for (deadline, frame_size, is_marked) in jobs {
+    _ = declared.add_job("job", deadline, frame_size, never_preempted: is_marked)
+  }
+
+  declared
+}
+
+test "nothing is counted on top of a marked frame, in any order of declaration" {
+  order = each([0, 1, 2], [0, 2, 1], [1, 0, 2], [1, 2, 0], [2, 0, 1], [2, 1, 0])
+  for (motor, radio, log, bound) in [
+    (false, false, false, 288),
+    (true, false, false, 288),
+    (false, true, false, 256),
+    (false, false, true, 160),
+    (true, true, true, 160),
+  ] {
+    jobs = [(10, 32, motor), (50, 96, radio), (100, 160, log)]
+    expect declare(order.map(i => jobs[i])).stack_bound == bound
+  }
+}
+
+test "a marked frame isn't counted with an unmarked one that shares its deadline" {
+  expect declare([(20, 100, false), (20, 40, true), (50, 10, false)]).stack_bound == 110
+  expect declare([(20, 100, false), (20, 300, true), (50, 10, false)]).stack_bound == 310
+}
+
+test "with marked jobs, a job is refused just when the bound would pass its limit" {
+  var declared = declare([(10, 1 << 48, true), (20, 1 << 48, true)])
+  expect declared.stack_bound == 1 << 48
+  expect declared.add_job("beneath", 11, 1) fails :stack_too_large
+  expect declared.jobs.size == 2 and declared.stack_bound == 1 << 48
+
+  _ = declared.add_job("beside", 10, 1)
+  expect declared.stack_bound == 1 << 48
+  expect declared.add_job(
+    "on top",
+    9,
+    each(1 << 48, 1 << 56),
+    never_preempted: true,
+  ) fails :stack_too_large
+  _ = declared.add_job("on top", 9, (1 << 48) - 1, never_preempted: true)
+  expect declared.jobs.size == 4 and declared.stack_bound == 1 << 48
+}
+
 test "jobs are numbered in the order of their declarations" {
   var declared = Declarations.new()
   expect Int(declared.add_job("slow", 50, 8)) == 0 and Int(declared.add_job("fast", 5, 8)) == 1

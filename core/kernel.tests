@@ -383,7 +383,7 @@ test "nothing starts until a marked job finishes, and the wait counts as blockin
   kernel.advance(2)
   expect kernel.finish()
     == Run { job: urgent, released: 1, started: 6, finished: 8, deadline: 11, blocked: 5 }
-  expect kernel.deepest_stack() == 4
+  expect kernel.deepest_stack() == 4 and kernel.declared.stack_bound == 4
 }
 
 test "a marked job's unlock lets nobody in" {

@@ -79,6 +79,19 @@ pub fn Model.free(self, resource: Int) -> Int {
 
 pub fn Model.stack_used(self) -> Int { @started.sum(instance => @jobs[instance.job].frame_size) }
 
+pub fn Model.stack_bound(self) -> Int {
+  marked = @jobs.filter(job => job.never_preempted)
+  peaks = marked.map(job => job.frame_size + @unmarked_frames(longer_than: job.deadline))
+  max(@unmarked_frames(longer_than: -1), peaks.max() else 0)
+}
+
+fn Model.unmarked_frames(self, longer_than: Int) -> Int {
+  jobs = @jobs.filter(job => not job.never_preempted and job.deadline > longer_than)
+  Set.of(jobs.map(job => job.deadline)).keys().sum(deadline => {
+    jobs.filter(job => job.deadline == deadline).map(job => job.frame_size).max() else 0
+  })
+}
+
 // A job may start if its needs can be met, and so can those of any job with a deadline as short.
 // None may between a marked job's start and its finish.
 fn Model.passes_ceiling_test(self, job: Int) -> Bool {

@@ -3,7 +3,9 @@
 
 import onestack { Action, Arrival, Fault, JobId, JobReport, Report, ResourceId, Run, Simulation }
 import random
-import ./policy { Instance, Model, ModelJob, declarations_for, random_model, random_timed_model }
+import ./policy {
+  Instance, Model, ModelJob, declarations_for, random_model, random_timed_model, with_random_marks,
+}
 
 // What an onlooker sees: a job is asked for its next action, a run ends, or a fault stops it all.
 type Event = asked(Int, Int) | finished(Run, Report) | stopped(Fault)
@@ -109,11 +111,7 @@ fn Ticker.report(self) -> Report {
     }
   })
 
-  stack_bound = Set.of(@model.jobs.map(job => job.deadline)).keys().sum(deadline => {
-    @model.jobs.filter(job => job.deadline == deadline).map(job => job.frame_size).max() else 0
-  })
-
-  Report { jobs, deepest_stack: @model.deepest, stack_bound }
+  Report { jobs, deepest_stack: @model.deepest, stack_bound: @model.stack_bound() }
 }
 
 // A script that keeps to the job's needs. It may nest its locks, and compute for no ticks at all.
@@ -214,6 +212,16 @@ test "they also agree when jobs have timing, whether or not they keep to it" (se
   var rng = random.new(seed)
   for _ in 0..10 {
     model = random_timed_model(edit rng)
+    scripts = model.jobs.map(job => random_script(edit rng, job))
+    expect_agreement(model, random_arrivals(edit rng, model.jobs.size), scripts)
+  }
+}
+
+test "they also agree when some jobs are never preempted" (seed: u64) {
+  var rng = random.new(seed)
+  for _ in 0..10 {
+    unmarked = if rng.below(4) > 0 { random_model(edit rng) } else { random_timed_model(edit rng) }
+    model = with_random_marks(edit rng, unmarked)
     scripts = model.jobs.map(job => random_script(edit rng, job))
     expect_agreement(model, random_arrivals(edit rng, model.jobs.size), scripts)
   }

@@ -63,6 +63,49 @@ fn lock_both(first: ResourceId, second: ResourceId) -> List<Action> {
   [:lock(first, 1), :compute(2), :lock(second, 1), :compute(2), :unlock, :unlock]
 }
 
+// Only radio is marked. Each list is in the order motor, radio, log, and each job arrives once.
+fn with_marked_radio(bus_units: Size, times: [Int], scripts: [List<Action>]) -> List<Text> {
+  var declared = Declarations.new()
+  needs = [Need { resource: declared.add_resource("bus"), units: bus_units }]
+  _ = declared.add_job("motor", 10, 32)
+  _ = declared.add_job("radio", 50, 96, needs, never_preempted: true)
+  _ = declared.add_job("log", 100, 160, needs)
+
+  arrivals = List.filled_by(3, job => Arrival.once(JobId(job), times[job]))
+  var simulation = Simulation.new(declared, arrivals), runs = List<Text>()
+  while simulation.next_run((job, step, edit _) => scripts[Int(job)].get(step) else :finish)
+      is some(run) {
+    name = declared.jobs[Int(run.job)].name
+    runs.push("{name} from {run.started} to {run.finished}, blocked for {run.blocked}")
+  }
+
+  expect simulation.report().deepest_stack == 256 and simulation.report().stack_bound == 256
+  runs
+}
+
+test "a marked job preempts an unmarked one, and isn't preempted itself" {
+  expect with_marked_radio(0, [3, 2, 0], [[:compute(2)], [:compute(5)], [:compute(10)]]) == [
+    "radio from 2 to 7, blocked for 0",
+    "motor from 7 to 9, blocked for 4",
+    "log from 0 to 17, blocked for 0",
+  ]
+}
+
+test "a marked job waits for the ceiling test like any other" {
+  bus = ResourceId(0)
+  scripts: List<List<Action>> = [
+    [:compute(2)],
+    [:lock(bus, 1), :compute(2), :unlock, :compute(2)],
+    [:lock(bus, 1), :compute(4), :unlock, :compute(1)],
+  ]
+
+  expect with_marked_radio(1, [5, 1, 0], scripts) == [
+    "radio from 4 to 8, blocked for 3",
+    "motor from 8 to 10, blocked for 3",
+    "log from 0 to 11, blocked for 0",
+  ]
+}
+
 // A job whose deadline is its period, and that spends `section` of its `cost` holding buffers.
 data Task { period: Size, cost: Size, section: Size, buffers: Size }
 
