@@ -5,12 +5,16 @@ import onestack { Analysis, Declarations, HoldLimit, Need, Timing, Verdict, max_
 import random
 
 // Each job is a deadline, a gap and a work, and needs every resource.
-fn declare(jobs: [(Int, Int, Int)], resource_count: Size = 0) -> Declarations {
+fn declare(
+  jobs: [(Int, Int, Int)],
+  resource_count: Size = 0,
+  never_preempted: Bool = false,
+) -> Declarations {
   var declared = Declarations.new()
   needs = List.filled_by(resource_count, _ => Need { resource: declared.add_resource("resource") })
   for (deadline, gap, work) in jobs {
     holds = needs.map(need => HoldLimit { resource: need.resource, ticks: (work + 1) / 2 })
-    _ = declared.add_job("job", deadline, 0, needs, Timing { gap, work, holds })
+    _ = declared.add_job("job", deadline, 0, needs, Timing { gap, work, holds }, never_preempted)
   }
 
   declared
@@ -60,6 +64,7 @@ fn main() {
   // These gaps have few common factors, which makes the exact load's fraction long.
   most = List.filled_by(1000, i => (max_ticks - i, max_ticks - i, max_ticks / 2000))
   time_checks("1,000 jobs with 100 resources", [declare(most, 100)], [:safe])
+  time_checks("the same, all marked", [declare(most, 100, never_preempted: true)], [:safe])
 
   // The load is exactly 1, and the gaps only line up after an age.
   for count in [2, 100, 1000] {

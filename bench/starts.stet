@@ -50,4 +50,31 @@ fn main() {
   kernel.advance(1)
   kernel.unlock()
   counted_dispatch(edit kernel, rival)
+
+  start_marked_jobs(size)
+}
+
+// Each marked job blocks two releases of the next. One is left waiting, so every run is remembered.
+fn start_marked_jobs(size: Size) {
+  var declared = Declarations.new()
+  marked = List.filled_by(
+    size + 1,
+    i => declared.add_job("marked", 10 + size - i, size, never_preempted: true),
+  )
+  urgent = declared.add_job("urgent", 1, size)
+  var kernel = Kernel.new(declared)
+  kernel.release(marked[0])
+  for next in marked[1..] {
+    kernel.dispatch()
+    for _ in 0..2 { kernel.release(next) }
+    kernel.finish()
+  }
+
+  // A marked job's start, a start that it holds back, and the same once it has finished.
+  counted_dispatch(edit kernel, marked[size])
+  kernel.release(urgent)
+  counted_dispatch(edit kernel, marked[size])
+  kernel.advance(1)
+  kernel.finish()
+  counted_dispatch(edit kernel, urgent)
 }
