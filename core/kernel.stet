@@ -403,15 +403,13 @@ pub fn Kernel.finish(edit self) -> ignorable Run fails Refusal {
   job = @acting_job()
   if @locks.last_holder() == job { fail :still_locked }
   proof nothing_is_blocked(self)
+  is_marked = @stack.is_capped
   frame = @stack.pop()
   @queue.settle()
 
   deadline = frame.request.deadline
-  if @declared.jobs[Int(job)].never_preempted {
-    @marked_runs.add(MarkedRun { deadline, finished: @now })
-  }
-
-  @marked_runs.keep_later_than(@queue.first()?.deadline)
+  if is_marked { @marked_runs.add(MarkedRun { deadline, finished: @now }) }
+  if not @marked_runs.runs.is_empty() { @marked_runs.keep_later_than(@queue.first()?.deadline) }
 
   released = deadline - @declared.jobs[Int(job)].deadline
   Run { job, released, started: frame.started, finished: @now, deadline, blocked: frame.blocked }

@@ -32,6 +32,6 @@ pub fn MarkedRuns.keep_later_than(edit self, earliest: Int?) {
 
 // How long one of these runs blocked the release that starts next. Only the last can have, and it
 // ran without a break from before that release.
-pub fn MarkedRuns.blocked_next(self, released: Ticks) -> Ticks {
+pub fn MarkedRuns.blocked_next(self, released: Int) -> Int {
   if @runs.last() is some(run) and run.finished > released { run.finished - released } else { 0 }
 }

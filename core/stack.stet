@@ -49,7 +49,9 @@ pub fn Stack.frames(self) -> [Frame] { @slots[..@depth] }
 // The frames that others may go on top of.
 pub fn Stack.open_frames(self) -> [Frame] { @slots[..@depth - Int(@is_capped)] }
 
-pub fn Stack.top(self) -> Frame? { try @frames().last() }
+pub fn Stack.top(self) -> Frame? {
+  if @depth > 0 { @slots[@depth - 1] } else { none }
+}
 
 // The number of bytes that are in use.
 pub fn Stack.used(self) -> Size { @top()?.end else 0 }
@@ -71,7 +73,8 @@ pub fn Stack.push(
   size: Size,
   is_cap: Bool,
 ) {
-  require not @is_capped, @depth < @slots.size, size <= @bytes.size - @used()
+  require @depth < @slots.size, size <= @bytes.size - @used()
+  proved require not @is_capped
 
   base = @used()
   @slots[@depth] = Frame { request, started, blocked, base, end: base + size }
