@@ -102,6 +102,9 @@ fn tightest_for(job: Job, windows: [Window]) -> Window {
 }
 
 fn figures(declared: Declarations, job: Job, window: Window) -> JobAnalysis {
+  proved require is_exact(window, declared)
+  claim names_its_blocker(result, declared)
+
   var blocker: Blocker? = none, marked_blocker: MarkedBlocker? = none
   if window.blocker is some(section) {
     job_name = declared.jobs[Int(section.job)].name
@@ -175,7 +178,11 @@ spec fn are_figures_of(shown: JobAnalysis, job: Job, declared: Declarations) -> 
           or (shown.spare == spare_in(declared, length) and shown.window <= length)
       }
     })
-    and (shown.blocker is none and shown.marked_blocker is none) == (shown.blocking == 0)
+    and names_its_blocker(shown, declared)
+}
+
+spec fn names_its_blocker(shown: JobAnalysis, declared: Declarations) -> Bool {
+  (shown.blocker is none and shown.marked_blocker is none) == (shown.blocking == 0)
     and (if shown.marked_blocker is some(blocker) {
       shown.blocker is none
         and declared.jobs.get(Int(blocker.job)) is some(marked)

@@ -170,7 +170,7 @@ pub proof fn blocks_whole_range(
   from: Int,
   length: Int,
 ) {
-  require are_the_sections(sections, declared), from <= length
+  require are_the_sections(sections, declared), 0 <= from <= length
   require every job in declared.jobs { not from < job.deadline <= length }
   claim is_blocker(longest_section(sections, from), declared, length)
 

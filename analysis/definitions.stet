@@ -37,12 +37,15 @@ pub spec fn blocking_in(declared: Declarations, length: Int) -> Int {
 
   var longest = 0
   for holder in declared.jobs {
-    if blocks_by_mark(holder, length) { longest = max(longest, holder.work) }
     for r in 0..declared.resources.size {
       if can_block(declared, holder, ResourceId(r), length) {
         longest = max(longest, holder.hold(ResourceId(r)))
       }
     }
+  }
+
+  for job in declared.jobs {
+    if blocks_by_mark(job, length) { longest = max(longest, job.work) }
   }
 
   longest

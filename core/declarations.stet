@@ -205,8 +205,12 @@ pub fn Declarations.add_job(
 
 // The most bytes that can be in use when a job with this relative deadline starts.
 fn Declarations.bytes_beneath(self, deadline: Ticks) -> Int {
+  claim result == @bound_down_to(deadline + 1) and 0 <= result <= @unmarked_bound
+
   var bytes = 0
   for other, size in @largest_frames {
+    invariant 0 <= bytes <= @unmarked_bound - _rest.entry_list().sum(entry => entry.value)
+
     if other > deadline { bytes += size }
   }
 
@@ -215,6 +219,11 @@ fn Declarations.bytes_beneath(self, deadline: Ticks) -> Int {
 
 // The largest of the bound's sums that count the unmarked frame with this relative deadline.
 fn Declarations.deepest_through(self, deadline: Ticks) -> Size {
+  claim @unmarked_bound <= result
+  claim every peak in @peaks { peak.deadline >= deadline or peak.bytes <= result }
+  claim result == @unmarked_bound
+    or any peak in @peaks { peak.deadline < deadline and peak.bytes == result }
+
   var deepest = @unmarked_bound
   for peak in @peaks {
     if peak.deadline < deadline { deepest = max(deepest, peak.bytes) }
@@ -394,7 +403,8 @@ spec fn Declarations.has_room_for(self, deadline: Ticks, frame_size: Int, is_mar
 internal proof fn frame_fits(declared: Declarations, job: Job, preempted_deadline: Int) {
   require declared.jobs.has(job), job.deadline < preempted_deadline
   claim 0 <= declared.bound_down_to(preempted_deadline)
-  claim declared.bound_down_to(preempted_deadline) + job.frame_size
-    <= declared.bound_down_to(job.deadline)
-  claim declared.bound_down_to(job.deadline) <= declared.stack_bound
+
+  spec end = declared.bound_down_to(preempted_deadline) + job.frame_size
+  claim end <= declared.stack_bound
+  claim job.never_preempted or end <= declared.bound_down_to(job.deadline)
 }
