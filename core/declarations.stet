@@ -360,6 +360,10 @@ internal spec fn Declarations.deadline_of(self, job: JobId) -> Int {
   @jobs.get(Int(job))?.deadline else 0
 }
 
+internal spec fn Declarations.is_marked(self, job: JobId) -> Bool {
+  @jobs.get(Int(job))?.never_preempted else false
+}
+
 internal spec fn Declarations.frame_size_of(self, job: JobId) -> Int {
   @jobs.get(Int(job))?.frame_size else 0
 }

@@ -9,7 +9,7 @@ import ./locks {
   passes_ceiling_test, has_run_limits, rest_of_need_is_free, run_limit_is_the_least, start_has_room,
   taken,
 }
-import ./marked_runs { MarkedRun, MarkedRuns }
+import ./marked_runs { MarkedRun, MarkedRuns, blocked_by }
 import ./queue { Queue, Request }
 import ./stack { Frame, Stack }
 import ./ticks { Ticks, max_ticks }
@@ -38,6 +38,9 @@ pub type Kernel {
   claim every j, next in @next_releases { next <= @now + @declared.jobs[j].gap }
   claim every frame in @stack.frames() { is_as_declared(frame, @declared, @now) }
   claim is_nested(@stack.frames(), @declared)
+  // Nothing is ever on top of a marked job.
+  claim every frame in @stack.open_frames() { not @declared.is_marked(frame.request.job) }
+  claim @stack.is_capped == (@stack.top() is some(top) and @declared.is_marked(top.request.job))
   // A request that's earlier than a started job came after it, so its relative deadline is shorter.
   claim every frame in @stack.frames() {
     every request in @queue.waiting() {
@@ -72,7 +75,20 @@ pub type Kernel {
   }
   claim @timeline.size == @now
   claim every request in @queue.waiting() {
-    is_owed(request, blocked_so_far(@timeline, @declared, request), @stack.frames())
+    spec by_marked = blocked_by_marked(request, @declared, @stack, @marked_runs, @now)
+    is_owed(
+      request,
+      blocked_so_far(@timeline, @declared, request) - by_marked,
+      @stack.open_frames(),
+    )
+  }
+  // Each marked run that's remembered is later than the next job to start, and than a marked one
+  // that's running.
+  claim every run in @marked_runs.runs {
+    run.finished <= @now
+      and ((@stack.top() is some(top) and top.request.deadline < run.deadline)
+        or (not @stack.is_capped
+          and any request in @queue.waiting() { request.deadline < run.deadline }))
   }
   claim every frame in @stack.frames() {
     frame.blocked == blocked_so_far(@timeline, @declared, frame.request)
@@ -80,6 +96,12 @@ pub type Kernel {
   // A call that's refused changes nothing. `frame` only lends some bytes, so it can't either.
   claim every pub method except [frame] {
     if fails { identical(self, old self) }
+  }
+  // Once a marked job has started, no other job starts until it finishes.
+  claim every pub method except [frame, finish] {
+    if (old self).running() is some(job) and @declared.is_marked(job) {
+      @running() == job and @stack.depth == old @stack.depth
+    }
   }
   // What each call leaves alone. These also cover any method that's added later.
   claim every pub method except [frame] {
@@ -254,8 +276,9 @@ pub fn Kernel.running(self) -> JobId? { @stack.top()?.request.job }
 pub fn Kernel.is_start_due(self) -> Bool {
   claim result == any request in @queue.waiting() { @should_start(request) }
 
-  // An earlier deadline is only kept waiting while the earliest fails the ceiling test.
-  claim result or every request in @queue.waiting() {
+  // An earlier deadline is only kept waiting by a marked job, or while the earliest fails the
+  // ceiling test.
+  claim result or @stack.is_capped or every request in @queue.waiting() {
     (@stack.top() is some(top) and top.request.deadline <= request.deadline)
       or any first in @queue.waiting() {
         first.deadline <= request.deadline
@@ -296,8 +319,12 @@ pub fn Kernel.advance(edit self, ticks: Ticks) fails Refusal {
     }
   }
 
-  // Time only passes with an earlier deadline waiting if the running job is in a critical section.
-  claim if succeeds and @stack.top() is some(top) and @locks.last_holder() != top.request.job {
+  // Time only passes with an earlier deadline waiting if the running job is marked, or in a
+  // critical section.
+  claim if succeeds
+      and not @stack.is_capped
+      and @stack.top() is some(top)
+      and @locks.last_holder() != top.request.job {
     every request in @queue.waiting() { top.request.deadline <= request.deadline }
   }
 
@@ -450,13 +477,14 @@ pub fn Kernel.free_units(self, resource: ResourceId) -> Size {
 
 // The policy. The request has the earliest deadline of those that wait, and was the first of them
 // to be released with it. That deadline is earlier than any started job's, and the ceiling test
-// passes.
+// passes, which it never does while a marked job has started.
 spec fn Kernel.should_start(self, request: Request) -> Bool {
   (every other in @queue.waiting() {
     request.deadline < other.deadline
       or (request.deadline == other.deadline and request.order <= other.order)
   })
     and (every frame in @stack.frames() { request.deadline < frame.request.deadline })
+    and (every frame in @stack.frames() { not @declared.is_marked(frame.request.job) })
     and passes_ceiling_test(@locks.holds, @declared, request.job)
 }
 
@@ -501,7 +529,24 @@ spec fn is_as_declared(frame: Frame, declared: Declarations, now: Int) -> Bool {
   was_released(frame.request, declared, now)
     and frame.ran <= now
     and frame.end - frame.base == declared.jobs[Int(frame.request.job)].frame_size
-    and frame.end <= declared.bound_down_to(declared.deadline_of(frame.request.job))
+    and (declared.is_marked(frame.request.job)
+      or frame.end <= declared.bound_down_to(declared.deadline_of(frame.request.job)))
+}
+
+// How long a request that waits has been blocked by a marked job, which may still be running.
+spec fn blocked_by_marked(
+  request: Request,
+  declared: Declarations,
+  stack: Stack,
+  finished: MarkedRuns,
+  now: Int,
+) -> Int {
+  spec released = released_at(request, declared)
+  if stack.is_capped and stack.top() is some(top) and top.request.deadline > request.deadline {
+    now - released
+  } else {
+    blocked_by(finished.runs, released, request.deadline)
+  }
 }
 
 // Each frame has an earlier deadline than those below it, and a shorter relative one.
@@ -521,9 +566,9 @@ proof fn start_fits(kernel: Kernel, request: Request) {
 
   spec job = kernel.declared.jobs[Int(request.job)]
   claim kernel.stack.depth < kernel.stack.slots.size
-  claim kernel.stack.used() + job.frame_size
-    <= kernel.declared.bound_down_to(job.deadline)
-    <= kernel.declared.stack_bound
+  claim kernel.stack.used() + job.frame_size <= kernel.declared.stack_bound
+  claim job.never_preempted
+    or kernel.stack.used() + job.frame_size <= kernel.declared.bound_down_to(job.deadline)
 
   spec below = if kernel.stack.top() is some(top) {
     kernel.declared.deadline_of(top.request.job)
@@ -542,11 +587,13 @@ proof fn start_fits(kernel: Kernel, request: Request) {
   )
 }
 
-// A job that holds nothing blocks nobody, so a blocker can't finish before those that it blocks
+// An unmarked job that holds nothing blocks nobody, so it can't finish before those that it blocks
 // start.
 proof fn nothing_is_blocked(kernel: Kernel) {
   require not kernel.is_start_due()
-  claim if kernel.stack.top() is some(top) and kernel.locks.last_holder() != top.request.job {
+  claim if not kernel.stack.is_capped
+      and kernel.stack.top() is some(top)
+      and kernel.locks.last_holder() != top.request.job {
     every request in kernel.queue.waiting() { top.request.deadline <= request.deadline }
   }
 
