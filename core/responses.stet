@@ -8,12 +8,13 @@
 part of kernel
 
 import ../analysis/definitions {
-  blocking_in, can_block, can_hold_back, demand_in, demand_of, needs_beyond, spare_in,
+  blocking_in, blocks_by_mark, can_block, can_hold_back, demand_in, demand_of, needs_beyond,
+  spare_in,
 }
 
-// At `start`, no run was due by `deadline`. There were `depth` frames, and the top one had run for
-// `ran` ticks.
-pub data Busy { deadline: Int, start: Ticks, depth: Size, ran: Ticks }
+// At `start`, no run was due by `deadline`. There were `depth` unmarked frames, with the `marked`
+// job on top of them if there was one, and the running job had run for `ran` ticks.
+pub data Busy { deadline: Int, start: Ticks, depth: Size, marked: JobId?, ran: Ticks }
 
 pub spec fn has_urgent_run(kernel: Kernel, deadline: Int) -> Bool {
   (any request in kernel.queue.waiting() { request.deadline <= deadline })
@@ -24,7 +25,8 @@ pub spec fn busy_from_now(kernel: Kernel, deadline: Int) -> Busy {
   Busy {
     deadline,
     start: kernel.now,
-    depth: kernel.stack.depth,
+    depth: kernel.stack.open_frames().size,
+    marked: if kernel.stack.is_capped { kernel.running() } else { none },
     ran: kernel.stack.top()?.ran else 0,
   }
 }
@@ -36,6 +38,7 @@ pub spec fn is_on_course(kernel: Kernel, busy: Busy) -> Bool {
     and busy.depth <= kernel.stack.depth
     and is_in_order(kernel, busy)
     and keeps_to_blocking(kernel, busy)
+    and is_clear_beneath(kernel, busy)
     and kernel.now
         + waiting_work(kernel.queue.waiting(), kernel.declared, busy.deadline)
         + started_work(kernel.stack.frames(), kernel.declared, busy.deadline)
@@ -68,6 +71,9 @@ spec fn is_in_order(kernel: Kernel, busy: Busy) -> Bool {
       if i < busy.depth {
         frame.request.deadline > busy.deadline
           and released_at(frame.request, kernel.declared) <= busy.start
+          and not kernel.declared.is_marked(frame.request.job)
+      } else if i == busy.depth and frame.request.job == busy.marked {
+        frame.request.deadline > busy.deadline
       } else {
         frame.request.deadline <= busy.deadline
           and released_at(frame.request, kernel.declared) >= busy.start
@@ -79,8 +85,29 @@ spec fn released_at(request: Request, declared: Declarations) -> Int {
   request.deadline - declared.deadline_of(request.job)
 }
 
+// A marked job passed the ceiling test when it started, so once it has finished, the jobs that were
+// beneath it can't hold back an urgent run.
+spec fn is_clear_beneath(kernel: Kernel, busy: Busy) -> Bool {
+  if busy.marked is some(marked) {
+    spec declared = kernel.declared
+    declared.is_marked(marked)
+      and declared.deadline_of(marked) > busy.deadline - busy.start
+      and kernel.locks.leaves_room_for(declared, marked)
+      and every i, frame in kernel.stack.frames() {
+        i >= busy.depth or declared.deadline_of(marked) < declared.deadline_of(frame.request.job)
+      }
+  }
+}
+
+// A marked job that has finished is taken to have used all of the window's blocking.
 spec fn blocked_since(kernel: Kernel, busy: Busy) -> Int {
-  if 0 < busy.depth <= kernel.stack.depth {
+  if busy.marked is not none {
+    if kernel.stack.top() is some(top) and top.request.job == busy.marked {
+      top.ran - busy.ran
+    } else {
+      blocking_in(kernel.declared, busy.deadline - busy.start)
+    }
+  } else if 0 < busy.depth <= kernel.stack.depth {
     kernel.stack.slots[busy.depth - 1].ran - busy.ran
   } else {
     0
@@ -91,7 +118,8 @@ spec fn blocked_since(kernel: Kernel, busy: Busy) -> Int {
 spec fn keeps_to_blocking(kernel: Kernel, busy: Busy) -> Bool {
   spec blocking = blocking_in(kernel.declared, busy.deadline - busy.start)
   blocked_since(kernel, busy) <= blocking and every hold in kernel.locks.holds {
-    if 0 < busy.depth <= kernel.stack.depth
+    if busy.marked is none
+        and 0 < busy.depth <= kernel.stack.depth
         and hold.job == kernel.stack.slots[busy.depth - 1].request.job
         and blocks(hold, kernel.declared, busy) {
       hold.run_limit <= busy.ran + blocking
@@ -231,7 +259,8 @@ proof fn shortage_is_foreseen(kernel: Kernel, top: JobId, job: Job, resource: Re
   beneath_is_within_needs(holds, declared, declared.deadline_of(top), resource, declared.jobs.size)
 }
 
-// While an urgent run waits, a job that isn't urgent only goes on in a hold that blocks the window.
+// While an urgent run waits, an unmarked job that isn't urgent only goes on in a hold that blocks
+// the window, and never after a marked job has blocked it.
 proof fn only_a_blocker_runs(kernel: Kernel, busy: Busy) {
   require is_on_course(kernel, busy)
 
@@ -239,7 +268,8 @@ proof fn only_a_blocker_runs(kernel: Kernel, busy: Busy) {
     and not kernel.is_start_due()
     and kernel.stack.depth == busy.depth
   claim if is_blocking {
-    kernel.running() is some(top)
+    busy.marked is none
+      and kernel.running() is some(top)
       and (any hold in kernel.locks.holds {
         hold.job == top and blocks(hold, kernel.declared, busy)
       })
@@ -255,6 +285,9 @@ proof fn only_a_blocker_runs(kernel: Kernel, busy: Busy) {
       declared.deadline_of(first.job) <= length
         and not passes_ceiling_test(kernel.locks.holds, declared, first.job)
     }
+
+    if busy.marked is some(marked) { passes_when_unlocked(kernel.locks, declared, marked) }
+    prove busy.marked is none
 
     prove every job in declared.jobs {
       every r, need in job.needs {
