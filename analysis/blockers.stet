@@ -29,6 +29,8 @@ pub fn blocking_sections(declared: Declarations) -> List<Section> {
     for r in 0..declared.resources.size {
       invariant every section in sections { is_as_declared(section, declared) }
       invariant every done in 0..j + 1 { is_mark_covered(sections, declared.jobs[done]) }
+
+      // The earlier jobs' holds are covered, and so are this one's so far.
       invariant every done in 0..j {
         every other in 0..declared.resources.size {
           is_covered(sections, declared, declared.jobs[done], ResourceId(other))

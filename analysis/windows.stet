@@ -230,6 +230,7 @@ proof fn demand_grows_by_releases(jobs: [Job], length: Int, ticks: Int) {
   require ticks > 0
   claim demand_in(jobs, length + ticks) <= demand_in(jobs, length) + released_in(jobs, ticks)
 
+  // It's true of each job by itself.
   prove every job in jobs {
     demand_of(job, length + ticks) <= demand_of(job, length) + released_by(job, ticks)
   }

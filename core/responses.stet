@@ -287,7 +287,6 @@ proof fn only_a_blocker_runs(kernel: Kernel, busy: Busy) {
     }
 
     if busy.marked is some(marked) { passes_when_unlocked(kernel.locks, declared, marked) }
-    prove busy.marked is none
 
     prove every job in declared.jobs {
       every r, need in job.needs {
