@@ -37,13 +37,40 @@ deepest stack use: 192 bytes, of a bound of 192
 ```
 
 - The function's third argument is the job's frame, where it can keep its own state. As on a real stack, a new frame holds whatever earlier jobs left there.
-- *Blocking* is the time that a release waits while a job with a later deadline runs. *Response* is the time from its release to its finish. A job whose last step is an unlock finishes after any jobs that it was blocking.
-- The *bound* is `declared.stack_bound`. It adds up the largest frame for each relative deadline, since jobs that share one can't preempt each other.
+- *Blocking* is the time that a release waits while a job with a later deadline runs. *Response* is the time from its release to its finish. An unmarked job whose last step is an unlock finishes after any jobs that it was blocking.
+- The *bound* is `declared.stack_bound`. It adds up the largest frame for each relative deadline, since jobs that share one can't preempt each other. Marking jobs as never preempted can lower it, as the next section shows.
 - `run` goes on until every release has finished. To see them one at a time, call `next_run` instead.
 - If a job breaks a rule, such as by locking more than it declared, the call fails with a `Fault` that says which job, when and why.
 - A fault ends only that call, so you can call `run` or `next_run` again. A job whose action was refused is asked again for the same step. A release that was refused, as undeclared or too soon, is skipped, and **no later report shows any sign of it**. If the clock has run out, the fault repeats.
 
 demo/main.stet is a larger example. Build and run it with `stet build demo/main.stet -o tmp/demo && tmp/demo`.
+
+## Saving stack with jobs that are never preempted
+Mark a job with `never_preempted: true`, and nothing ever goes on top of its frame.
+
+```stet
+import local/onestack { Declarations }
+
+fn main() {
+  var declared = Declarations.new()
+  _ = declared.add_job("motor", deadline: 10, frame_size: 32)
+  _ = declared.add_job("radio", deadline: 50, frame_size: 96)
+  _ = declared.add_job("log", deadline: 100, frame_size: 160, never_preempted: true)
+
+  Console.print("{declared.stack_bound} bytes, and not 288")
+}
+```
+```text
+160 bytes, and not 288
+```
+
+A marked job starts as any other does, and may preempt an unmarked one. From then until it finishes, every waiting job fails the ceiling test, even after an unlock. Releases are still accepted, and wait their turn. So **it can block a more urgent job for its whole work**, which the check below takes into account.
+
+The bound is the largest of these, in any order of declaration:
+- the sum, over relative deadlines, of the largest unmarked frame with that deadline
+- for each marked job, its own frame plus that sum over only the deadlines longer than its own
+
+To keep the bound up to date, declaring a marked job visits each unmarked deadline, and declaring an unmarked job visits each marked one. With half of them marked, 1,000 jobs take about 1 ms to declare, and 100,000 take 4 s.
 
 ## Checking whether a deadline can ever be missed
 A simulation shows one pattern of releases. To get an answer for every pattern, give each job its `Timing`.
@@ -80,10 +107,10 @@ Time spent preempted counts toward neither work nor holds. In a simulation these
 
 For a window of L ticks:
 - *Demand* is the sum, over jobs with deadlines of at most L, of work × (1 + (L − deadline) ÷ gap, rounded down).
-- *Blocking* is the longest hold, by a job whose deadline exceeds L, that can hold back a job whose deadline doesn't. It can if both need one or more units of that resource, and it has too few for both needs plus those of all jobs with longer deadlines than the holder's. Ties go to the job declared first, then the resource declared first.
+- *Blocking* is the longest hold, by a job whose deadline exceeds L, that can hold back a job whose deadline doesn't. It can if both need one or more units of that resource, and it has too few for both needs plus those of all jobs with longer deadlines than the holder's. The whole work of a marked job whose deadline exceeds L counts as such a hold, whatever it needs. Ties go to the job declared first, then to its whole work, then the resource declared first.
 - *Spare* is L − demand − blocking, and may be negative.
 
-A job's spare is the least of all windows at least as long as its deadline, and its row shows the shortest window that has it. Its *response bound* is its deadline minus its spare. To read the figures as values, use `analysis.jobs` or `analysis.job(id)`.
+A job's spare is the least of all windows at least as long as its deadline, and its row shows the shortest window that has it. Its *response bound* is its deadline minus its spare. To read the figures as values, use `analysis.jobs` or `analysis.job(id)`. There `blocker` names a hold that blocks. If it's a marked job's work that does, `blocker` is none, `marked_blocker` names the job, and the table says `log, never preempted`.
 
 | `analysis.verdict` | When | Figures |
 |-|-|-|
@@ -140,7 +167,7 @@ fn main() {
 
 Call `dispatch` after a release, an unlock or a finish. While a start is due, `advance`, `lock`, `unlock` and `finish` fail with `:start_due`. A call that's refused changes nothing.
 
-A kernel takes its memory when it's made: the stack, about 35 words for each job, 6 for each need, and 2 for each pair of a job and a resource, or 3 if the job has timing. If the machine doesn't have that much, the program stops. A kernel only asks for more if there are more waiting releases than jobs, or more locks held than needs declared, not counting needs of 0 units. A need of several units counts once, so locking them one at a time can allocate. A copy of a kernel doesn't get that spare room, and grows as it's used.
+A kernel takes its memory when it's made: the stack, about 36 words for each job, 4 more if it's marked, 6 for each need, and 2 for each pair of a job and a resource, or 3 if the job has timing. If the machine doesn't have that much, the program stops. A kernel only asks for more if there are more waiting releases than jobs, or more locks held than needs declared, not counting needs of 0 units. A need of several units counts once, so locking them one at a time can allocate. A copy of a kernel doesn't get that spare room, and grows as it's used.
 
 ## What's proved
 These hold for any declarations, and any sequence of calls on a `Kernel`, as long as memory doesn't run out.
@@ -148,13 +175,14 @@ These hold for any declarations, and any sequence of calls on a `Kernel`, as lon
 - **An unlock undoes the latest lock,** even one of 0 units, and gives back just what that took. It succeeds whenever the running job holds a lock and no start is due. A job can't finish while it holds one.
 - **Jobs leave in reverse order.** `finish` removes the newest frame and no other, and no other call removes any.
 - **Preemption leaves a frame intact.** Whatever is called or written while a job is preempted, it's the same job with the same bytes when it's back on top (proved.stet).
-- **The stack stays within the bound.** It has exactly `stack_bound` bytes, and every start finds room for its whole frame. The bound is exactly the sum that's described above.
-- **The earliest deadline starts first,** and of equal ones, the first to be released. It starts exactly when it's earlier than every started job's and passes the ceiling test. That test is the policy's and no stricter: the free units have to meet the needs of the job, and of every job whose relative deadline is as short. So the processor is never idle while a job waits.
-- **A run's blocking time is exact.** It's the number of ticks since its release in which a job with a later deadline ran. Nobody is blocked unless the running job holds a lock.
+- **Once a marked job has started, no other job starts until it finishes.** It's still the running job after any call but `finish`.
+- **The stack stays within the bound.** It has exactly `stack_bound` bytes, and every start finds room for its whole frame. The bound is exactly the largest of the sums that are described above.
+- **The earliest deadline starts first,** and of equal ones, the first to be released. It starts exactly when it's earlier than every started job's and passes the ceiling test. That test is the policy's and no stricter: no marked job may be running, and the free units have to meet the needs of the job, and of every job whose relative deadline is as short. So the processor is never idle while a job waits.
+- **A run's blocking time is exact.** It's the number of ticks since its release in which a job with a later deadline ran. Nobody is blocked unless the running job holds a lock or is marked.
 - **The deepest stack use is exact.** It's the most that the started jobs' declared frames have added up to at one time.
 - **A job is kept to its timing.** A declared job's release is refused exactly when it's within the gap. When no start is due and the clock has room, `advance` is refused exactly when it would go past the running job's work or one of its holds. Only the time that a job spends on top counts.
 - **No run's response exceeds its job's response bound,** however the kernel is driven, so a safe set is never late (proved.stet).
-- **The check's figures are as they're defined above,** over windows of every length that an Int holds. The hold that's named can block that window and is that long. The verdict follows from the figures, and for up to 1,000 jobs it's `:overloaded` exactly when the load exceeds 1.
+- **The check's figures are as they're defined above,** over windows of every length that an Int holds. The hold or marked job that's named can block that window and is that long. The verdict follows from the figures, and for up to 1,000 jobs it's `:overloaded` exactly when the load exceeds 1.
 - **The check always ends and never panics,** and is refused exactly when some job has no timing. That it decides anything, and isn't just `:undecided`, is only tested.
 - **No release is lost, and a call that's refused changes nothing.** A release stays in the queue until it starts.
 - **Declaring and scheduling never hang or panic.** That covers `add_resource`, `add_job`, `Kernel.new` and each call that changes a kernel, given numbers in their ranges and fewer than 2^63 releases and needs. `dispatch` never allocates or frees either.
@@ -163,7 +191,7 @@ These hold for any declarations, and any sequence of calls on a `Kernel`, as lon
 The proofs stop at `Kernel`, `Declarations` and `Analysis.of`. They say nothing about `Simulation`, its `Report` or any printed text, or that a release will ever start, which is up to the jobs that run before it. The response bound's proof takes a run's `is_late` and `response_time` as they're written.
 
 ## What's only tested
-- **A start takes constant time.** test/constant_time.sh counts the instructions that `dispatch` runs on each of its paths, in an unoptimized build. They have to be the same whether there are 2, 30 or 1,000 each of nested jobs, waiting releases, resources, locks and bytes in a frame. The script needs valgrind, and is skipped without it. The compiler also checks that `dispatch` leaves the queue's upkeep to the next release or finish.
+- **A start takes constant time.** test/constant_time.sh counts the instructions that `dispatch` runs on each of its paths, in an unoptimized build. They have to be the same whether there are 2, 30 or 1,000 each of nested jobs, waiting releases, resources, locks and bytes in a frame, or of finished marked jobs that blocked a release which still waits. The script needs valgrind, and is skipped without it. The compiler also checks that `dispatch` leaves the queue's upkeep to the next release or finish.
 - **Keeping to work and holds takes constant time.** The same script counts a lock, each timing path of `advance` and an unlock, with 2, 30 or 1,000 each of nested jobs and locks.
 - **The check decides what it promises to, within seconds.** test/large_checks.sh runs 301 sets of 100 jobs at a load of about 99%, one of 1,000 jobs, and three that it has to give up on.
 - **The check is compared with a model that tries every window.** Besides what's proved, that checks who's named when holds tie. Examples check which job a `MissingTiming` names, and the table's text.
