@@ -122,7 +122,7 @@ A job's spare is the least of all windows at least as long as its deadline, and 
 The check is undecided in three cases.
 - There are more than 1,000 jobs, whatever their load.
 - The busy period is longer than `max_ticks`. That's the time that it takes to catch up, if all jobs are released at once and then as often as they may be.
-- It would take more than `max_steps`, which is 2.1 billion unless you pass another number to `Analysis.of`. Trying a window takes a step for each job, and at least 100. A set can get there if its load is at or very near 1 and its gaps seldom line up. Giving up takes about 10 s for 100 jobs or more, and less for fewer, in an optimized build.
+- It would take more than `max_steps`, which is 2.1 billion unless you pass another number to `Analysis.of`. Trying a window takes a step for each job, and at least 100. A set can get there if its load is at or very near 1 and its gaps seldom line up. So can a lightly loaded one, if one job's work is millions of times another's gap. Giving up takes about 10 s for 100 jobs or more, and less for fewer, in an optimized build.
 
 The default is enough for 100 jobs with gaps and deadlines from 1,000 to 1,000,000 and a load of up to 99%. Their busy period is under 10^8 ticks, so it has under 10 million releases, and the windows have as many deadlines. Each try passes at least one of those, and 21 million tries are allowed. In practice it takes far fewer: the slowest of 300 such sets in bench/checks.stet takes about 30 ms.
 
@@ -177,18 +177,18 @@ These hold for any declarations, and any sequence of calls on a `Kernel`, as lon
 - **Preemption leaves a frame intact.** Whatever is called or written while a job is preempted, it's the same job with the same bytes when it's back on top (proved.stet).
 - **Once a marked job has started, no other job starts until it finishes.** It's still the running job after any call but `finish`.
 - **The stack stays within the bound.** It has exactly `stack_bound` bytes, and every start finds room for its whole frame. The bound is exactly the largest of the sums that are described above.
-- **The earliest deadline starts first,** and of equal ones, the first to be released. It starts exactly when it's earlier than every started job's and passes the ceiling test. That test is the policy's and no stricter: no marked job may be running, and the free units have to meet the needs of the job, and of every job whose relative deadline is as short. So the processor is never idle while a job waits.
+- **The earliest deadline starts first,** and of equal ones, the first to be released. `dispatch` starts that job exactly when its deadline is earlier than every started job's and it passes the ceiling test. That test is the policy's and no stricter: no marked job may be running, and the free units have to meet the needs of the job, and of every job whose relative deadline is as short. So the processor is never idle while a job waits.
 - **A run's blocking time is exact.** It's the number of ticks since its release in which a job with a later deadline ran. Nobody is blocked unless the running job holds a lock or is marked.
 - **The deepest stack use is exact.** It's the most that the started jobs' declared frames have added up to at one time.
 - **A job is kept to its timing.** A declared job's release is refused exactly when it's within the gap. When no start is due and the clock has room, `advance` is refused exactly when it would go past the running job's work or one of its holds. Only the time that a job spends on top counts.
-- **No run's response exceeds its job's response bound,** however the kernel is driven, so a safe set is never late (proved.stet).
-- **The check's figures are as they're defined above,** over windows of every length that an Int holds. The hold or marked job that's named can block that window and is that long. The verdict follows from the figures, and for up to 1,000 jobs it's `:overloaded` exactly when the load exceeds 1.
+- **No run's response exceeds its job's response bound,** however the kernel is driven, so a safe set is never late (proved.stet). This relies on the kernel refusing whatever breaks a job's timing, and on only `advance` taking ticks. On real hardware, count the kernel's own time in each job's work and holds.
+- **The check's figures are as they're defined above,** over windows of every length that an Int holds. The hold or marked job that's named fits the definition of blocking, and is that long. Which is named in a tie is only tested. The verdict follows from the figures, and for up to 1,000 jobs it's `:overloaded` exactly when the load exceeds 1. The definitions are cautious: a hold that's named might never really block, and a `:may_be_late` set might never be late.
 - **The check always ends and never panics,** and is refused exactly when some job has no timing. That it decides anything, and isn't just `:undecided`, is only tested.
-- **No release is lost, and a call that's refused changes nothing.** A release stays in the queue until it starts.
-- **Declaring and scheduling never hang or panic.** That covers `add_resource`, `add_job`, `Kernel.new` and each call that changes a kernel, given numbers in their ranges and fewer than 2^63 releases and needs. `dispatch` never allocates or frees either.
+- **No accepted release is lost, and a call that's refused changes nothing.** A release stays in the queue until it starts.
+- **Declaring and scheduling never hang or panic.** That covers `add_resource`, `add_job`, `Kernel.new`, `release`, `dispatch`, `advance`, `lock`, `unlock` and `finish`, given numbers in their ranges and fewer than 2^63 releases and needs. `dispatch` never allocates or frees either.
 - **Declarations are recorded as they're given.** A job is only refused for a need that's undeclared, repeated or too large, for a hold that's too long, repeated or not of a listed resource, or if the bound would pass its limit.
 
-The proofs stop at `Kernel`, `Declarations` and `Analysis.of`. They say nothing about `Simulation`, its `Report` or any printed text, or that a release will ever start, which is up to the jobs that run before it. The response bound's proof takes a run's `is_late` and `response_time` as they're written.
+The proofs stop at `Kernel`, `Declarations` and `Analysis.of`. They say nothing about `Simulation`, its `Report` or any printed text, or that a release will ever start or finish, which is up to the caller and the jobs that run before it.
 
 ## What's only tested
 - **A start takes constant time.** test/constant_time.sh counts the instructions that `dispatch` runs on each of its paths, in an unoptimized build. They have to be the same whether there are 2, 30 or 1,000 each of nested jobs, waiting releases, resources, locks and bytes in a frame, or of finished marked jobs that blocked a release which still waits. The script needs valgrind, and is skipped without it. The compiler also checks that `dispatch` leaves the queue's upkeep to the next release or finish.
