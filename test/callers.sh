@@ -34,5 +34,11 @@ quietly stet new "$work/caller" tool empty
 cd "$work/caller"
 quietly stet add "$package" local/onestack
 
-readme_block stet 3 | release_and_run "README.md's example of the check"
-readme_block text 3 | diff - "$work/printed"
+for example in $(seq "$(grep -c '^```stet$' "$package/README.md")"); do
+  readme_block stet "$example" | release_and_run "README.md's example $example"
+  readme_block text "$example" | diff - "$work/printed"
+done
+
+for caller in "$package"/test/callers/*.stet; do
+  sed 's|^import onestack|import local/onestack|' "$caller" | release_and_run "${caller##*/}"
+done
