@@ -17,6 +17,7 @@
 10. The check always ends, and never panics. It decides 100 jobs within seconds, if their gaps and deadlines are from 1,000 to 1,000,000 and their load is at most 99%.
 11. Once a marked job has started, no other job starts until it finishes.
 12. Marks cost nothing unless they're used: declarations with no marked job give the same answers as they did before there were marks, as fast.
+13. A program that imports the package, and uses any part of it correctly, can be released.
 
 ## Other rules that a user would notice
 - Equal deadlines run in the order of their releases, and never preempt each other.

@@ -90,10 +90,7 @@ fn shortest_held_back(declared: Declarations, holder: Job, resource: ResourceId)
 
 // The longest of the sections that can block a window of this length, and the first of any ties.
 pub fn longest_section(sections: [Section], length: Int) -> Section? {
-  claim if result is some(found) { sections.has(found) and found.from <= length < found.until }
-  claim every section in sections {
-    if section.from <= length < section.until { section.ticks <= (result?.ticks else 0) }
-  }
+  claim is_longest(result, sections, length)
 
   var longest: Section? = none
   for section in sections {
@@ -106,6 +103,13 @@ pub fn longest_section(sections: [Section], length: Int) -> Section? {
 }
 
 // The claims above are written in terms of these definitions, which are never compiled.
+
+spec fn is_longest(longest: Section?, sections: [Section], length: Int) -> Bool {
+  (if longest is some(found) { sections.has(found) and found.from <= length < found.until })
+    and every section in sections {
+      if section.from <= length < section.until { section.ticks <= (longest?.ticks else 0) }
+    }
+}
 
 pub spec fn are_the_sections(sections: [Section], declared: Declarations) -> Bool {
   (every section in sections { is_as_declared(section, declared) })
@@ -166,15 +170,19 @@ pub spec fn is_blocker(blocker: Section?, declared: Declarations, length: Int) -
 }
 
 // The longest section at one length is the blocker of every window from there to the next deadline.
+// This can't call `longest_section`, since a proof's list may be too long for ordinary code.
 pub proof fn blocks_whole_range(
+  longest: Section?,
   sections: [Section],
   declared: Declarations,
   from: Int,
   length: Int,
 ) {
-  require are_the_sections(sections, declared), 0 <= from <= length
+  require are_the_sections(sections, declared),
+    is_longest(longest, sections, from),
+    0 <= from <= length
   require every job in declared.jobs { not from < job.deadline <= length }
-  claim is_blocker(longest_section(sections, from), declared, length)
+  claim is_blocker(longest, declared, length)
 
   prove every holder in declared.jobs {
     every resource: ResourceId {
@@ -182,5 +190,5 @@ pub proof fn blocks_whole_range(
     }
   }
 
-  prove (longest_section(sections, from)?.ticks else 0) >= blocking_in(declared, from)
+  prove (longest?.ticks else 0) >= blocking_in(declared, from)
 }

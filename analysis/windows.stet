@@ -55,13 +55,13 @@ pub fn tightest_windows(declared: Declarations, tries: Int) -> List<Window> fail
     last = min(from + period, next else Int.max_value()) - 1
     blocker = longest_section(sections, from)
     window = tightest_between(declared.jobs, from, last, blocker, edit tries_left)
-    proof blocks_whole_range(sections, declared, from, window.length)
+    proof blocks_whole_range(blocker, sections, declared, from, window.length)
     prove every length: Int {
       if from <= length and (next is none or length < (next else 0)) {
         is_as_tight(window, length, spare_in(declared, length))
       }
     } by {
-      blocks_whole_range(sections, declared, from, length)
+      blocks_whole_range(blocker, sections, declared, from, length)
       one_period_is_enough(declared.jobs, window, from, last, period, length)
     }
 
