@@ -1,0 +1,53 @@
+// What a report says of the releases that haven't become runs.
+
+import onestack { Action, Arrival, Declarations, Fault, JobId, Report, Simulation, Timing }
+
+const a = JobId(0)
+const b = JobId(1)
+
+// Carries on with every job following one script, and returns the fault that stops it.
+fn next_fault(edit simulation: Simulation, script: [Action]) -> Fault? {
+  _ = simulation.run((_, step, edit _) => script.get(step) else :finish) catch fault {
+    return fault
+  }
+
+  none
+}
+
+// The lines that follow the stack's.
+fn added_lines(report: Report) -> List<Text> {
+  text = "{report}"
+  text.lines()[report.jobs.size + 2..].map(line => "{line}")
+}
+
+fn runs_and_late(report: Report) -> List<(Int, Int)> {
+  report.jobs.map(job => (job.runs, job.late_runs))
+}
+
+test "releases that are past their deadlines are overdue until they finish, and then they're late" {
+  var declared = Declarations.new()
+  _ = declared.add_job("a", 10, 0, timing: Timing { gap: 10, work: 50 })
+  _ = declared.add_job("b", 20, 0)
+  var simulation =
+    Simulation.new(declared, [Arrival.once(a, 0), Arrival.periodic(b, 10, until: 50)])
+
+  // The release of b that's due at 50 isn't overdue yet.
+  expect next_fault(edit simulation, [:compute(50), :compute(1)])
+    == Fault { time: 50, job: a, reason: :beyond_work }
+  expect "{simulation.report()}" == """
+    job  deadline  runs  late  worst response  worst blocking  total blocking
+    a          10     0     0               0               0               0
+    b          20     0     0               0               0               0
+    deepest stack use: 0 bytes, of a bound of 0
+    a: 1 overdue, 0 refused
+    b: 3 overdue, 0 refused
+    """
+
+  expect simulation.next_run((_, _, edit _) => :finish)?.job == a
+  expect runs_and_late(simulation.report()) == [(1, 1), (0, 0)]
+  expect added_lines(simulation.report()) == ["b: 3 overdue, 0 refused"]
+
+  expect next_fault(edit simulation, []) is none
+  expect runs_and_late(simulation.report()) == [(1, 1), (5, 3)]
+  expect added_lines(simulation.report()).is_empty()
+}
