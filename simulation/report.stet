@@ -13,6 +13,8 @@ pub data JobReport {
   worst_blocking: Int = 0,
   // Many runs can be blocked at once, so this can be far more than the clock can count.
   total_blocking: i128 = 0,
+  // Those that were accepted, haven't finished, and were due before the clock's present tick.
+  overdue_releases: Int = 0,
 }
 
 // The jobs are in the order of their declarations.

@@ -108,6 +108,9 @@ fn Ticker.report(self) -> Report {
       worst_response: responses.max() else 0,
       worst_blocking: runs.map(run => run.blocked).max() else 0,
       total_blocking: runs.sum(run => run.blocked),
+      overdue_releases: (@model.waiting + @model.started).count(
+        instance => instance.job == job and instance.deadline < @model.now
+      ),
     }
   })
 
