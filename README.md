@@ -38,6 +38,7 @@ deepest stack use: 192 bytes, of a bound of 192
 
 - The function's third argument is the job's frame, where it can keep its own state. As on a real stack, a new frame holds whatever earlier jobs left there.
 - *Blocking* is the time that a release waits while a job with a later deadline runs. *Response* is the time from its release to its finish. An unmarked job whose last step is an unlock finishes after any jobs that it was blocking.
+- A release is *overdue* if it was accepted, hasn't finished, and was due before the clock's present tick, whether it's running, preempted or waiting. Once it finishes, it's a late run instead.
 - The *bound* is `declared.stack_bound`. It adds up the largest frame for each relative deadline, since jobs that share one can't preempt each other. Marking jobs as never preempted can lower it, as the next section shows.
 - `run` goes on until every release has finished. To see them one at a time, call `next_run` instead.
 - If a job breaks a rule, such as by locking more than it declared, the call fails with a `Fault` that says which job, when and why.

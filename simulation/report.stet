@@ -45,9 +45,25 @@ Report is Shown {
     rows = [headings] + @jobs.map(job => job.cells())
     alignments =
       List<unicode.Align>.filled_by(headings.size, i => if i == 0 { :left } else { :right })
-    unicode.format_table(rows, alignments)
-      + "deepest stack use: {@deepest_stack} bytes, of a bound of {@stack_bound}"
+
+    // These lines are a table of one column, so that a name is made as safe to print as it is
+    // above.
+    footer = unicode.format_table(@footer_lines().map(line => [line]), [])
+    unicode.format_table(rows, alignments) + footer.trim_suffix("\n")
   }
+}
+
+fn Report.footer_lines(self) -> List<Text> {
+  var lines: List<Text> = [
+    "deepest stack use: {@deepest_stack} bytes, of a bound of {@stack_bound}",
+  ]
+  for job in @jobs {
+    if job.overdue_releases > 0 {
+      lines.push("{job.name}: {job.overdue_releases} overdue, 0 refused")
+    }
+  }
+
+  lines
 }
 
 fn JobReport.cells(self) -> List<Text> {

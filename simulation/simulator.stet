@@ -4,6 +4,7 @@ import ../core/declarations { Declarations, JobId, ResourceId }
 import ../core/kernel { Kernel, Refusal, Run }
 import ../core/ticks { Ticks }
 import ./arrivals { Arrival, Timetable }
+import ./backlog { Backlog }
 import ./report { Report }
 
 // What a job does next. Only `compute` takes any time.
@@ -29,14 +30,16 @@ pub type Simulation {
   timetable: Timetable,
   // A job is never on the stack twice, so one for each job is enough.
   progress: List<Progress>,
+  backlogs: List<Backlog>,
   totals: Report,
 }
 
 pub fn Simulation.new(take declared: Declarations, arrivals: [Arrival]) -> Simulation {
   progress = List.filled(declared.jobs.size, Progress {})
+  backlogs = List.filled(declared.jobs.size, Backlog.new())
   totals = Report.new(declared)
   timetable = Timetable.new(copy arrivals)
-  Simulation { kernel: Kernel.new(declared), timetable, progress, totals }
+  Simulation { kernel: Kernel.new(declared), timetable, progress, backlogs, totals }
 }
 
 // Simulates until every release has been run. `body` is asked for each of a job's actions in turn.
@@ -48,7 +51,12 @@ pub fn Simulation.run(edit self, body: fn(JobId, Int, edit [u8]) -> Action) -> R
 
 // The results so far.
 pub fn Simulation.report(self) -> Report {
-  Report { ..@totals, deepest_stack: @kernel.deepest_stack() }
+  var report = Report { ..@totals, deepest_stack: @kernel.deepest_stack() }
+  for j, backlog in @backlogs {
+    report.jobs[j].overdue_releases = backlog.due_before(@kernel.now)
+  }
+
+  report
 }
 
 // Simulates until a job finishes, and returns that run, or none once every release has been run.
@@ -66,6 +74,7 @@ pub fn Simulation.next_run(edit self, body: fn(JobId, Int, edit [u8]) -> Action)
 
     finished = @continue_job(job, body) catch reason { fail @fault(job, reason) }
     if finished is some(run) {
+      @backlogs[Int(job)].remove_oldest()
       @totals.add(run)
       return run
     }
@@ -81,6 +90,7 @@ fn Simulation.is_between_actions(self) -> Bool {
 fn Simulation.release_due_jobs(edit self) fails Fault {
   while @timetable.take_due(@kernel.now) is some(job) {
     @kernel.release(job) catch reason { fail @fault(job, reason) }
+    @backlogs[Int(job)].add(@kernel.now + @kernel.declared.jobs[Int(job)].deadline)
   }
 }
 

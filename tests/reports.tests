@@ -51,3 +51,26 @@ test "releases that are past their deadlines are overdue until they finish, and 
   expect runs_and_late(simulation.report()) == [(1, 1), (5, 3)]
   expect added_lines(simulation.report()).is_empty()
 }
+
+// The first of a burst of releases computes past their deadline, and is the only one to have run.
+fn after_first_of_burst(name: Str, count: Int) -> Simulation {
+  var declared = Declarations.new()
+  _ = declared.add_job(name, 1, 0)
+  var simulation = Simulation.new(declared, [Arrival { job: a, first: 0, period: 0, count }])
+  _ = simulation.next_run((_, step, edit _) => if step == 0 { :compute(2) } else { :finish })
+  simulation
+}
+
+test "a name can't break the added lines, any more than the table" {
+  expect added_lines(after_first_of_burst("x\ny", 3).report())
+    == ["x\u{fffd}y: 2 overdue, 0 refused"]
+}
+
+// To visit the backlog for each report would take 5 billion steps.
+test "a report after every run stays cheap when the backlog is long" {
+  var simulation = after_first_of_burst("a", 100_001)
+  for left in reverse 0..=100_000 {
+    expect simulation.report().job(a).overdue_releases == left
+    _ = simulation.next_run((_, _, edit _) => :finish)
+  }
+}
