@@ -74,3 +74,34 @@ test "a report after every run stays cheap when the backlog is long" {
     _ = simulation.next_run((_, _, edit _) => :finish)
   }
 }
+
+fn only_a(arrivals: [Arrival]) -> Simulation {
+  var declared = Declarations.new()
+  _ = declared.add_job("a", 10, 0, timing: Timing { gap: 10, work: 2 })
+  Simulation.new(declared, arrivals)
+}
+
+test "each release that comes too soon is counted as refused" {
+  var simulation = only_a([Arrival.periodic(a, 9, until: 82)])
+  for i, time in [9, 27, 45, 63, 81] {
+    expect next_fault(edit simulation, [:compute(2)]) == Fault { time, job: a, reason: :too_soon }
+    expect runs_and_late(simulation.report()) == [(i + 1, 0)]
+    expect added_lines(simulation.report()) == ["a: 0 overdue, {i + 1} refused"]
+  }
+
+  expect next_fault(edit simulation, [:compute(2)]) is none
+  expect runs_and_late(simulation.report()) == [(5, 0)]
+  expect added_lines(simulation.report()) == ["a: 0 overdue, 5 refused"]
+}
+
+test "the releases of undeclared jobs are counted in one total" {
+  var simulation =
+    only_a([Arrival.once(a, 0), Arrival.once(JobId(1), 3), Arrival.once(JobId(each(1, 7, -1)), 4)])
+  for time in [3, 4] {
+    expect next_fault(edit simulation, [:compute(2)])?.time == time
+  }
+
+  expect next_fault(edit simulation, [:compute(2)]) is none
+  expect runs_and_late(simulation.report()) == [(1, 0)]
+  expect added_lines(simulation.report()) == ["undeclared jobs: 2 refused"]
+}
