@@ -13,12 +13,19 @@ pub data JobReport {
   worst_blocking: Int = 0,
   // Many runs can be blocked at once, so this can be far more than the clock can count.
   total_blocking: i128 = 0,
-  // Those that were accepted, haven't finished, and were due before the clock's present tick.
+  // Releases that were accepted, haven't finished, and were due before the clock's present tick.
   overdue_releases: Int = 0,
+  refused_releases: Int = 0,
 }
 
 // The jobs are in the order of their declarations.
-pub data Report { jobs: List<JobReport>, deepest_stack: Size = 0, stack_bound: Size }
+pub data Report {
+  jobs: List<JobReport>,
+  deepest_stack: Size = 0,
+  stack_bound: Size,
+  // The releases of jobs that weren't declared, which are all refused.
+  undeclared_releases: Int = 0,
+}
 
 internal fn Report.new(declared: Declarations) -> Report {
   jobs = declared.jobs.map(job => JobReport { name: job.name, deadline: job.deadline })

@@ -1,6 +1,10 @@
 // What a report says of the releases that haven't become runs.
 
-import onestack { Action, Arrival, Declarations, Fault, JobId, Report, Simulation, Timing }
+import onestack {
+  Action, Arrival, Declarations, Fault, JobId, Report, ResourceId, Run, Simulation, Timing,
+}
+import random
+import ./policy { declarations_for, random_timed_model, with_random_marks }
 
 const a = JobId(0)
 const b = JobId(1)
@@ -104,4 +108,73 @@ test "the releases of undeclared jobs are counted in one total" {
   expect next_fault(edit simulation, [:compute(2)]) is none
   expect runs_and_late(simulation.report()) == [(1, 0)]
   expect added_lines(simulation.report()) == ["undeclared jobs: 2 refused"]
+}
+
+// What a call of `next_run` returned or failed with, and the report just after it.
+data Stop { time: Int, run: Run? = none, refused: JobId? = none, report: Report }
+
+// Many of these break the job's declaration.
+fn random_action(edit rng: random.Rng) -> Action {
+  match rng.below(6) {
+    0 => :lock(ResourceId(rng.below(3)), rng.below(2))
+    1 => :unlock
+    2 => :finish
+    else => :compute(rng.below(8))
+  }
+}
+
+// Carries on after every fault, until there's nothing left to run.
+fn stops_of(edit simulation: Simulation, edit rng: random.Rng) -> List<Stop> {
+  var stops = List<Stop>()
+  loop {
+    next = simulation.next_run((_, _, edit _) => random_action(edit rng)) catch fault {
+      refused = if fault.reason is :too_soon | :unknown_job { fault.job } else { none }
+      stops.push(Stop { time: fault.time, refused, report: simulation.report() })
+      continue
+    }
+
+    run = next else return stops
+    stops.push(Stop { time: run.finished, run, report: simulation.report() })
+  }
+}
+
+// This needs no model. By the end, each release has been seen to run or to be refused, and that
+// says what it was at each earlier stop.
+test "every report counts each release once, unless it's unfinished and not yet overdue" (
+  seed: u64,
+) {
+  var rng = random.new(seed)
+  unmarked = random_timed_model(edit rng)
+  model = if rng.below(2) == 0 { unmarked } else { with_random_marks(edit rng, unmarked) }
+  arrivals = List.filled_by(rng.below(9), _ => Arrival {
+    job: JobId(rng.below(model.jobs.size + 2) - 1),
+    first: rng.below(30),
+    period: rng.below(15),
+    count: rng.below(6),
+  })
+
+  var simulation = Simulation.new(declarations_for(model), arrivals)
+  stops = stops_of(edit simulation, edit rng)
+
+  arrived = arrivals.flat_map(arrival => {
+    List.filled_by(arrival.count, i => (Int(arrival.job), arrival.first + i * arrival.period))
+  })
+
+  ran = stops.filter_map(stop => stop.run.map(run => (Int(run.job), run.released)))
+  skipped = stops.filter_map(stop => stop.refused.map(job => (Int(job), stop.time)))
+  expect (ran + skipped).sorted() == arrived.sorted()
+
+  for i, stop in stops {
+    finished = stops[..i + 1].filter_map(past => past.run)
+    refused = stops[..i + 1].filter_map(past => past.refused)
+    unfinished = stops[i + 1..].filter_map(later => later.run)
+    expect stop.report.undeclared_releases
+      == refused.count(id => not 0 <= Int(id) < model.jobs.size)
+    for j, job in stop.report.jobs {
+      expect job.runs == finished.count(run => Int(run.job) == j)
+      expect job.refused_releases == refused.count(id => Int(id) == j)
+      expect job.overdue_releases
+        == unfinished.count(run => Int(run.job) == j and run.deadline < stop.time)
+    }
+  }
 }

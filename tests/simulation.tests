@@ -16,6 +16,8 @@ data Ticker {
   // For each instance in `model.started`, its next step and the ticks that it has left to compute.
   places: List<(Int, Int)> = [],
   runs: List<Run> = [],
+  // The job of each release that was refused.
+  refused: List<Int> = [],
   events: List<Event> = [],
 }
 
@@ -40,7 +42,10 @@ fn Ticker.play(edit self, arrivals: [Arrival]) fails Fault {
 fn Ticker.can_act(self) -> Bool { @model.due() is none and @places.last() is some((_, 0)) }
 
 fn Ticker.release(edit self, job: JobId) fails Fault {
-  if @model.release(Int(job)) is some(reason) { fail Fault { time: @model.now, job, reason } }
+  if @model.release(Int(job)) is some(reason) {
+    @refused.push(Int(job))
+    fail Fault { time: @model.now, job, reason }
+  }
 }
 
 fn Ticker.start(edit self, at: Int) {
@@ -111,10 +116,16 @@ fn Ticker.report(self) -> Report {
       overdue_releases: (@model.waiting + @model.started).count(
         instance => instance.job == job and instance.deadline < @model.now
       ),
+      refused_releases: @refused.count(refused => refused == job),
     }
   })
 
-  Report { jobs, deepest_stack: @model.deepest, stack_bound: @model.stack_bound() }
+  Report {
+    jobs,
+    deepest_stack: @model.deepest,
+    stack_bound: @model.stack_bound(),
+    undeclared_releases: @refused.count(job => job >= jobs.size),
+  }
 }
 
 // A script that keeps to the job's needs. It may nest its locks, and compute for no ticks at all.
