@@ -3,6 +3,7 @@
 ## Open questions about the spec
 - **How should the check count a job that's never preempted?** Its ticket doesn't mention the check, but rule 8 would break if the check ignored the mark. So a marked job's whole work counts as blocking, in every window that's shorter than its deadline. Marking a job can therefore turn a safe set into one that may be late.
 - **How should the check name such a job?** A `Blocker` always has a resource, and making that optional would stop existing programs from compiling. So the job is named in a new field, `marked_blocker`, and `blocker` is then none.
+- **May a report gain fields?** Existing programs have to build unchanged, but a report can't print its overdue and refused releases unless it holds them. The new fields of `Report` and `JobReport` have defaults, so code that builds or reads those records is unaffected. Only a pattern that lists every field of one, with no `..`, stops compiling until it has the `..`.
 
 ## Rules that must always hold
 1. A job that has started never waits for a resource. Whatever it declared is free when it asks.
@@ -18,6 +19,7 @@
 11. Once a marked job has started, no other job starts until it finishes.
 12. Marks cost nothing unless they're used: declarations with no marked job give the same answers as they did before there were marks, as fast.
 13. A program that imports the package, and uses any part of it correctly, can be released.
+14. In any report, each release that has arrived is counted once, as a run, as overdue or as refused, unless it's unfinished and its deadline hasn't passed.
 
 ## Other rules that a user would notice
 - Equal deadlines run in the order of their releases, and never preempt each other.
@@ -30,6 +32,7 @@
 - A running kernel may allocate, within the limits that README.md gives.
 - A fault ends only the call that it happens in, and the simulation can carry on.
 - In a simulation, a job that has started takes its actions at a tick, before that tick's releases arrive, until it computes for a tick or more or another job is due to start. No job starts until they all have, in the order in which the arrivals were listed.
+- A report counts a release only once it has arrived. So after a run or a fault, it may not yet count those of the present tick, even one that will be refused.
 - The clock stops at `max_ticks` (2^62 - 1), and the stack bound can't be more than 2^48 bytes. Going past either is refused.
 - A job with timing is refused a release that's sooner than its gap after its last accepted one, and time can't pass beyond its work or any of its holds. The other reasons come first, then work, then hold.
 - Work and holds may be 0. A job may give a hold for a resource that it lists with 0 units, though a lock of 0 units never starts or prolongs a hold.

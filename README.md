@@ -42,7 +42,8 @@ deepest stack use: 192 bytes, of a bound of 192
 - The *bound* is `declared.stack_bound`. It adds up the largest frame for each relative deadline, since jobs that share one can't preempt each other. Marking jobs as never preempted can lower it, as the next section shows.
 - `run` goes on until every release has finished. To see them one at a time, call `next_run` instead.
 - If a job breaks a rule, such as by locking more than it declared, the call fails with a `Fault` that says which job, when and why.
-- A fault ends only that call, so you can call `run` or `next_run` again. A job whose action was refused is asked again for the same step. A release that was refused, as undeclared or too soon, is skipped, and **no later report shows any sign of it**. If the clock has run out, the fault repeats.
+- A fault ends only that call, so you can call `run` or `next_run` again. A job whose action was refused is asked again for the same step. A release that was refused, as undeclared or too soon, is skipped, and counted as *refused*. A refused action isn't counted. If the clock has run out, the fault repeats.
+- `simulation.report()` gives the results so far, also after a fault. Each job's has `overdue_releases` and `refused_releases`, and the report's `undeclared_releases` is the total for undeclared jobs. When printed, they follow the stack's line, as `motor: 1 overdue, 2 refused` for each job that has either, and then `undeclared jobs: 3 refused` if there were any.
 
 demo/main.stet is a larger example. Build and run it with `stet build demo/main.stet -o tmp/demo && tmp/demo`.
 
@@ -200,6 +201,7 @@ The proofs stop at `Kernel`, `Declarations` and `Analysis.of`. They say nothing 
 - **A kernel takes its memory when it's made.** Tests go right up to both of the limits above, and see that nothing is allocated.
 - **The kernel is compared with a slow model of the policy,** call by call. Besides what's proved, that checks which reason a refusal gives, and that no release is blocked by more than one critical section.
 - **The simulator is compared with a model that visits every tick.** That checks the order of events within a tick, each run, the report's totals after each run, and where a fault stops it.
+- **Every report counts each release once,** as a run, as overdue or as refused, unless it's unfinished and its deadline hasn't passed. Drawn workloads carry on after every fault, and each report is compared with what became of each arrival.
 - The report's text and times near the clock's limit have examples worked by hand. Random workloads that pass Baker's schedulability test miss no deadline.
 
 Nothing else checks the calls' times in the table above, or the numbers of words that a kernel takes. bench/main.stet times a start, with a reading of the clock, at about 35 ns for both 10 and 1,000 waiting jobs. For 100,000, whose tables outgrow the cache, it's 110 ns.

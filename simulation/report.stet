@@ -41,6 +41,14 @@ internal fn Report.add(edit self, run: Run) {
   job.total_blocking += run.blocked
 }
 
+internal fn Report.add_refused(edit self, job: JobId) {
+  if edit @jobs.get(Int(job)) is some(declared) {
+    declared.refused_releases += 1
+  } else {
+    @undeclared_releases += 1
+  }
+}
+
 pub fn Report.job(self, job: JobId) -> read JobReport { @jobs[Int(job)] }
 
 const headings: List<Text> = [
@@ -53,8 +61,7 @@ Report is Shown {
     alignments =
       List<unicode.Align>.filled_by(headings.size, i => if i == 0 { :left } else { :right })
 
-    // These lines are a table of one column, so that a name is made as safe to print as it is
-    // above.
+    // As a table of one column, the footer shows a name's control characters as the rows do.
     footer = unicode.format_table(@footer_lines().map(line => [line]), [])
     unicode.format_table(rows, alignments) + footer.trim_suffix("\n")
   }
@@ -65,9 +72,13 @@ fn Report.footer_lines(self) -> List<Text> {
     "deepest stack use: {@deepest_stack} bytes, of a bound of {@stack_bound}",
   ]
   for job in @jobs {
-    if job.overdue_releases > 0 {
-      lines.push("{job.name}: {job.overdue_releases} overdue, 0 refused")
+    if job.overdue_releases > 0 or job.refused_releases > 0 {
+      lines.push("{job.name}: {job.overdue_releases} overdue, {job.refused_releases} refused")
     }
+  }
+
+  if @undeclared_releases > 0 {
+    lines.push("undeclared jobs: {@undeclared_releases} refused")
   }
 
   lines

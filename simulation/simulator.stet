@@ -89,7 +89,11 @@ fn Simulation.is_between_actions(self) -> Bool {
 
 fn Simulation.release_due_jobs(edit self) fails Fault {
   while @timetable.take_due(@kernel.now) is some(job) {
-    @kernel.release(job) catch reason { fail @fault(job, reason) }
+    @kernel.release(job) catch reason {
+      @totals.add_refused(job)
+      fail @fault(job, reason)
+    }
+
     @backlogs[Int(job)].add(@kernel.now + @kernel.declared.jobs[Int(job)].deadline)
   }
 }

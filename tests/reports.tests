@@ -178,3 +178,19 @@ test "every report counts each release once, unless it's unfinished and not yet 
     }
   }
 }
+
+test "the added lines are in order of declaration, with undeclared jobs last" {
+  var declared = Declarations.new()
+  for name in ["a", "b", "c"] {
+    _ = declared.add_job(name, 1, 0, timing: Timing { gap: 9, work: 2 })
+  }
+
+  jobs = [3, 2, 2, 0, 0, 0]
+  var simulation = Simulation.new(declared, jobs.map(job => Arrival.once(JobId(job), 0)))
+  for _ in 0..5 {
+    expect next_fault(edit simulation, [:compute(2), :unlock]) is not none
+  }
+
+  expect added_lines(simulation.report())
+    == ["a: 1 overdue, 2 refused", "c: 1 overdue, 1 refused", "undeclared jobs: 1 refused"]
+}
