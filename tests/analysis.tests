@@ -135,6 +135,31 @@ test "past its limits, the check is undecided" {
   expect Analysis.of(full, max_steps: 30_000) == Analysis { verdict: :undecided }
 }
 
+test "a fast sampler beside hourly and daily work is decided" {
+  jobs = [
+    (10, 10, 1),
+    (3_600_000_000, 3_600_000_000, 600_000_000),
+    (6_840_000_000, 86_400_000_000, 1000),
+  ]
+  expect_result(independent(jobs), :safe, [
+    "9, 1, 10, 1, 0",
+    "2640000000, 960000000, 3600000000, 960000000, 0",
+    "5279999000, 1560001000, 7200000000, 1920001000, 0",
+  ])
+}
+
+test "so are 998 fast jobs beside two slow ones" {
+  fast = List.filled_by(998, i => (10_000 + i, 10_000 + i, 1))
+  slow = [(18_000_000_000, 18_000_000_000, 3_000_000_000), (34_200_000_000, 432_000_000_000, 1000)]
+  analysis = Analysis.of(independent(fast + slow))
+  expect analysis.verdict == :safe
+
+  figures = outline(analysis)
+  expect figures[0] == "9999, 1, 10000, 1, 0"
+  expect figures[998] == "13287608614, 4712391386, 18000000000, 4712391386, 0"
+  expect figures[999] == "26575215718, 7624784282, 36000000000, 9424784282, 0"
+}
+
 test "figures near the clock's limit are exact" {
   most = i128(max_ticks)
   expect_result(independent([(0, max_ticks, max_ticks)]), :may_be_late, [
