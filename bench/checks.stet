@@ -38,6 +38,22 @@ fn drawn_jobs(edit rng: random.Rng) -> List<(Int, Int, Int)> {
   })
 }
 
+// The gaps are spread evenly over the powers of ten from 10 to 10^12, and each deadline is from a
+// tenth of its gap to all of it. The load is shared about evenly, or mostly falls on a few jobs.
+fn mixed_jobs(edit rng: random.Rng, count: Size, load: F64) -> List<(Int, Int, Int)> {
+  skew = [1, 4, count][rng.below(3)]
+  weights = List.filled_by(count, _ => (1.0 - rng.float()).powi(skew))
+  total = weights.sum()
+  weights.map(weight => {
+    gap = rounded_down(F64(10).pow(1.0 + 11.0 * rng.float()))
+    (rng.between(gap / 10, gap), gap, rounded_down(F64(gap) * load * weight / total))
+  })
+}
+
+fn rounded_down(ticks: F64) -> Int {
+  ticks.floor().to_int() else panic("the time is out of range")
+}
+
 fn time_checks(name: Str, sets: [Declarations], expected: [Verdict]) -> ignorable Duration {
   var slowest = 0s
   for declared in sets {
@@ -60,6 +76,17 @@ fn main() {
   lopsided = List.filled_by(99, i => (1000 + 10 * i, 1000, 1)) + [(1_000_000, 1_000_000, 891_000)]
   crowded = time_checks("100 jobs at 99% with 1,000 resources", [declare(lopsided, 1000)], decided)
   if max(slowest, crowded) > 5s { panic("a set wasn't decided within seconds") }
+
+  // Every other set has the highest load that's promised.
+  for (set_count, count) in [(2000, 3), (2000, 10), (200, 100), (6, 1000)] {
+    mixed = List.filled_by(set_count, i => {
+      load = if i % 2 == 0 { 0.9 } else { 0.9 * rng.float() }
+      declare(mixed_jobs(edit rng, count, load), resource_count: i % 3)
+    })
+
+    name = "the slowest of {set_count} sets of {count} jobs with gaps from 10 to 10^12"
+    if time_checks(name, mixed, decided) > 5s { panic("a set wasn't decided within seconds") }
+  }
 
   // These gaps have few common factors, which makes the exact load's fraction long.
   most = List.filled_by(1000, i => (max_ticks - i, max_ticks - i, max_ticks / 2000))
