@@ -15,7 +15,7 @@
 7. The blocking times and the deepest stack use that are reported are what really happened.
 8. However the kernel is driven, no run's response exceeds its job's response bound, so a safe set is never late.
 9. Every kernel call keeps the time that README.md gives it, and a refused call changes nothing.
-10. The check always ends, and never panics. It decides 100 jobs within seconds, if their gaps and deadlines are from 1,000 to 1,000,000 and their load is at most 99%.
+10. The check always ends, and never panics. It decides 100 jobs within seconds, if their gaps and deadlines are from 1,000 to 1,000,000 and their load is at most 99%. At the default limit it also decides up to 1,000 jobs within seconds, if their gaps are from 10 to 10^12, each deadline is from a tenth of its gap to all of it, and their load is at most 90%.
 11. Once a marked job has started, no other job starts until it finishes.
 12. Marks cost nothing unless they're used: declarations with no marked job give the same answers as they did before there were marks, as fast.
 13. A program that imports the package, and uses any part of it correctly, can be released.

@@ -105,6 +105,11 @@ fn busy_period(jobs: [Job], edit tries_left: Int) -> Ticks fails TooHard {
 
 // This is the quick processor-demand analysis of Zhang and Burns. It works down from the longest
 // window, and passes at least one release's deadline with each try.
+//
+// It skips nothing while each window is tighter than the last, as when fast jobs lead down to a
+// slow one's deadline. So on finding a tighter window, it also looks ahead for the bottom of that
+// slope, once in each try and by a stride that halves. That can only let it skip more, and spends
+// no tries, so it never makes the search give up on a set.
 fn tightest_between(
   jobs: [Job],
   from: Ticks,
@@ -120,7 +125,7 @@ fn tightest_between(
       and is_tightest_of(result, jobs, from, last)
   }
 
-  var tightest = shrunk(jobs, from, from, blocker), length = last
+  var tightest = shrunk(jobs, from, from, blocker), length = last, stride = 0
   while length > from {
     decreases length - from
     invariant from <= tightest.length <= last and length <= last and tightest.blocker == blocker
@@ -129,7 +134,16 @@ fn tightest_between(
 
     spend_try(edit tries_left)
     window = shrunk(jobs, from, length, blocker)
-    if window.is_tighter_than(tightest) { tightest = window }
+    if window.is_tighter_than(tightest) {
+      tightest = window
+      if stride == 0 { stride = window.length - from }
+    }
+
+    stride /= 2
+    if 0 < stride < tightest.length - from {
+      ahead = shrunk(jobs, from, tightest.length - stride, blocker)
+      if ahead.is_tighter_than(tightest) { tightest = ahead }
+    }
 
     // Shorter windows have no more demand than this one. So any of them that's longer than
     // `longest_rival` has more to spare than the tightest, and can be skipped.

@@ -27,6 +27,19 @@ test "a short gap beside a very long one takes few tries" {
     == [(0, 0), (2, 1), (long, long / 4)]
 }
 
+test "a long slope down to a slow job's deadline takes few tries" {
+  slow = 10.pow(each(3, 9, 17))
+  expect tightest([(10, 10, 1), (slow, slow, slow / 2), (slow * 19 / 10, 20 * slow, 1)], tries: 200)
+      .last()
+    == (2 * slow, slow * 8 / 10 - 1)
+}
+
+// These take just this many tries without it, and it's no help at a load of 1.
+test "looking ahead spends no tries" {
+  expect tightest([(190, 202, 101), (150, 206, 103)], tries: 409).size == 3
+  expect tightest([(20, 21, 7), (33, 33, 11), (30, 39, 13)], tries: 404).size == 4
+}
+
 test "the search gives up when it's out of tries, or the processor stays busy for too long" {
   full = [(202, 202, 101), (206, 206, 103)]
   expect tightest(full).last() == (2 * 101 * 103, 0)
