@@ -231,3 +231,30 @@ test "a marked job that shares nothing can really make another late" {
   expect run.is_late()
     and run.response_time() == Analysis.of(kernel.declared).jobs[0].response_bound
 }
+
+// Each job needs one unit of the pool, and gives no hold.
+fn pool_with_marked_c(units: Size, is_c_marked: Bool = true) -> Declarations {
+  var declared = Declarations.new()
+  needs = [Need { resource: declared.add_resource("pool", units) }]
+  add_user(edit declared, "a", (10, 10, 2), none)
+  add_user(edit declared, "b", (50, 100, 9), none)
+  _ = declared.add_job("c", 100, 0, needs, Timing { gap: 100, work: 1 }, is_c_marked)
+  declared
+}
+
+test "a hold that could only block from on top of a marked job isn't blamed" {
+  declared = pool_with_marked_c(2)
+  expect_result(declared, :safe, ["7, 3, 10, 2, 1", "30, 20, 50, 19, 1", "70, 30, 100, 30, 0"])
+  expect Analysis.of(declared).jobs.map(job => job.marked_blocker?.job)
+    == [JobId(2), JobId(2), none]
+}
+
+test "it's still blamed if it can block by itself, or from on top of an unmarked job" {
+  var with_d = pool_with_marked_c(2)
+  add_user(edit with_d, "d", (200, 200, 1), none)
+  for declared in [pool_with_marked_c(2, is_c_marked: false), pool_with_marked_c(1), with_d] {
+    analysis = Analysis.of(declared)
+    expect analysis.verdict == :may_be_late
+      and outline(analysis)[0] == "-1, 11, 10, 2, 9 by b on pool"
+  }
+}
