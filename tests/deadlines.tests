@@ -184,3 +184,59 @@ test "with marked jobs, the check still agrees with the model, and its bounds ar
     if not analysis.jobs.is_empty() { expect_bounds_are_kept(edit rng, model, analysis) }
   }
 }
+
+// The jobs need one unit of a pool or none, and each has a shorter deadline than the one before.
+// For such a set the definition of blocking has no need to be cautious.
+fn random_pool(edit rng: random.Rng) -> Model {
+  jobs = List.filled_by(2 + rng.below(5), i => {
+    work = 1 + rng.below(9)
+    ModelJob {
+      deadline: 100 - 15 * i,
+      frame_size: 0,
+      needs: [min(rng.below(4), 1)],
+      timing: random_timing(edit rng, 1, hyperperiod, work),
+      never_preempted: rng.below(4) == 0,
+    }
+  })
+
+  Model { units: [1 + rng.below(4)], jobs }
+}
+
+// Starts any choice of the jobs from `next` on, and has each lock what it needs. Returns the
+// longest that one whose deadline exceeds the window can then run, while one whose deadline doesn't
+// waits.
+fn longest_real_blocking(kernel: Kernel, next: Int, window: Int) -> Int {
+  job = kernel.declared.jobs.get(next) else return 0
+  var longest = longest_real_blocking(kernel, next + 1, window), released = copy kernel
+  released.release(JobId(next))
+  if job.deadline <= window { return max(longest, ticks_until_start(released)) }
+  if released.dispatch() == JobId(next) {
+    released.lock(ResourceId(0), job.need(ResourceId(0)))
+    longest = max(longest, longest_real_blocking(released, next + 1, window))
+  }
+
+  longest
+}
+
+// The running job computes for as long as it's allowed to, and only unlocks when it has to.
+fn ticks_until_start(take kernel: Kernel) -> Int {
+  loop {
+    kernel.advance(1) catch _ {
+      kernel.unlock() catch _ { return kernel.now }
+    }
+  }
+}
+
+test "with needs of one unit, the check's blocking is just what a kernel can be driven to" (
+  seed: u64,
+) {
+  var rng = random.new(seed)
+  for _ in 0..5 {
+    declared = declarations_for(random_pool(edit rng))
+    analysis = Analysis.of(declared)
+    expect analysis.jobs.size == declared.jobs.size
+    for job in analysis.jobs {
+      expect job.blocking == longest_real_blocking(Kernel.new(declared), 0, job.window)
+    }
+  }
+}
