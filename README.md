@@ -109,7 +109,7 @@ Time spent preempted counts toward neither work nor holds. In a simulation these
 
 For a window of L ticks:
 - *Demand* is the sum, over jobs with deadlines of at most L, of work × (1 + (L − deadline) ÷ gap, rounded down).
-- *Blocking* is the longest hold, by a job whose deadline exceeds L, that can hold back a job whose deadline doesn't. It can if both need one or more units of that resource, and it has too few for both needs plus those of all jobs with longer deadlines than the holder's. The whole work of a marked job whose deadline exceeds L counts as such a hold, whatever it needs. Ties go to the job declared first, then to its whole work, then the resource declared first.
+- *Blocking* is the longest hold, by a job whose deadline exceeds L, that can hold back a job whose deadline doesn't. It can if both need one or more units of that resource, and it has too few for both needs plus those of all unmarked jobs with longer deadlines than the holder's. The whole work of a marked job whose deadline exceeds L counts as such a hold, whatever it needs. Ties go to the job declared first, then to its whole work, then the resource declared first.
 - *Spare* is L − demand − blocking, and may be negative.
 
 A job's spare is the least of all windows at least as long as its deadline, and its row shows the shortest window that has it. Its *response bound* is its deadline minus its spare. To read the figures as values, use `analysis.jobs` or `analysis.job(id)`. There `blocker` names a hold that blocks. If it's a marked job's work that does, `blocker` is none, `marked_blocker` names the job, and the table says `log, never preempted`.
@@ -200,6 +200,7 @@ The proofs stop at `Kernel`, `Declarations` and `Analysis.of`. They say nothing 
 - **Keeping to work and holds takes constant time.** The same script counts a lock, each timing path of `advance` and an unlock, with 2, 30 or 1,000 each of nested jobs and locks.
 - **The check decides what it promises to, within seconds.** test/large_checks.sh runs 301 sets of 100 jobs at a load of about 99%, 4,206 of 3 to 1,000 jobs that mix fast and slow ones, two of 1,000 jobs with 100 resources, and three that it has to give up on.
 - **The check is compared with a model that tries every window.** Besides what's proved, that checks who's named when holds tie. Examples check which job a `MissingTiming` names, and the table's text.
+- **The blocking can really happen,** if there's one resource, no need is for more than a unit and no deadlines tie. A kernel tries every way of stacking the jobs of drawn sets, and the longest blocking that it finds is the check's.
 - **A kernel takes its memory when it's made.** Tests go right up to both of the limits above, and see that nothing is allocated.
 - **The kernel is compared with a slow model of the policy,** call by call. Besides what's proved, that checks which reason a refusal gives, and that no release is blocked by more than one critical section.
 - **The simulator is compared with a model that visits every tick.** That checks the order of events within a tick, each run, the report's totals after each run, and where a fault stops it.

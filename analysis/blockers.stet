@@ -60,13 +60,13 @@ fn shortest_held_back(declared: Declarations, holder: Job, resource: ResourceId)
 
   if holder.need(resource) == 0 { return holder.deadline }
 
-  // The jobs that it has preempted may hold all that they need, too.
+  // The jobs that it has preempted may hold all that they need, too. None of those is marked.
   var taken: i128 = holder.need(resource)
   for i, job in declared.jobs {
     invariant taken
       == holder.need(resource) + needs_beyond(declared.jobs[..i], holder.deadline, resource)
 
-    if job.deadline > holder.deadline { taken += job.need(resource) }
+    if job.deadline > holder.deadline and not job.never_preempted { taken += job.need(resource) }
   }
 
   var shortest = holder.deadline

@@ -83,7 +83,12 @@ pub spec fn can_hold_back(
         + needs_beyond(declared.jobs, holder.deadline, resource)
 }
 
-// The needs of all the jobs with longer deadlines than this.
+// The needs of the unmarked jobs with longer deadlines than this. Nothing goes on top of a marked
+// job, so its needs are never beneath a holder.
 pub spec fn needs_beyond(jobs: [Job], deadline: Int, resource: ResourceId) -> Int {
-  jobs.sum(job => if job.deadline > deadline { job.need(resource) } else { 0 })
+  jobs.sum(job => if job.deadline > deadline and not job.never_preempted {
+    job.need(resource)
+  } else {
+    0
+  })
 }

@@ -200,7 +200,7 @@ pub proof fn starts_on_course(kernel: Kernel, deadline: Int) {
   prove keeps_to_blocking(kernel, busy)
 }
 
-// The first `count` jobs hold no more than they need.
+// The first `count` jobs hold no more than they need, and the marked ones aren't beneath any other.
 proof fn beneath_is_within_needs(
   holds: [Hold],
   declared: Declarations,
@@ -211,6 +211,10 @@ proof fn beneath_is_within_needs(
   require 0 <= count <= declared.jobs.size
   require every j, job in declared.jobs {
     held_by(holds, JobId(j), Int(resource)) <= job.need(resource)
+  }
+
+  require every hold in holds {
+    not declared.is_marked(hold.job) or declared.deadline_of(hold.job) <= deadline
   }
 
   claim held_by_first(holds, declared, deadline, resource, count)

@@ -54,8 +54,8 @@ fn demand(model: Model, length: Int) -> Int {
 }
 
 fn can_hold_back(model: Model, holder: ModelJob, other: ModelJob, resource: Int) -> Bool {
-  longer =
-    model.jobs.sum(job => if job.deadline > holder.deadline { job.needs[resource] } else { 0 })
+  unmarked = model.jobs.filter(job => not job.never_preempted)
+  longer = unmarked.sum(job => if job.deadline > holder.deadline { job.needs[resource] } else { 0 })
   holder.needs[resource] >= 1
     and other.needs[resource] >= 1
     and model.units[resource] < holder.needs[resource] + other.needs[resource] + longer
