@@ -1,8 +1,6 @@
 # Notes
 
 ## Open questions about the spec
-- **How should the check count a job that's never preempted?** Its ticket doesn't mention the check, but rule 8 would break if the check ignored the mark. So a marked job's whole work counts as blocking, in every window that's shorter than its deadline. Marking a job can therefore turn a safe set into one that may be late.
-- **How should the check name such a job?** A `Blocker` always has a resource, and making that optional would stop existing programs from compiling. So the job is named in a new field, `marked_blocker`, and `blocker` is then none.
 - **May a report gain fields?** Existing programs have to build unchanged, but a report can't print its overdue and refused releases unless it holds them. The new fields of `Report` and `JobReport` have defaults, so code that builds or reads those records is unaffected. Only a pattern that lists every field of one, with no `..`, stops compiling until it has the `..`.
 
 ## Rules that must always hold
@@ -38,5 +36,7 @@
 - Work and holds may be 0. A job may give a hold for a resource that it lists with 0 units, though a lock of 0 units never starts or prolongs a hold.
 - A bad need or too large a stack is reported before a bad hold. Of several bad holds, the first is reported.
 - In a simulation, the whole of a `compute` is put to the job's work and holds when it's asked for. One that breaks them and would also pass the clock's limit faults then, for the clock.
+- A marked job's whole work counts as blocking, in every window that's shorter than its deadline. Marking a job can therefore turn a safe set into one that may be late.
+- A marked job whose work blocks is named separately from a hold that blocks: in `marked_blocker`, and `blocker` is then none.
 - The check names the first job without timing even if the set is overloaded, or too large to decide.
 - A change may add reasons to `Refusal` and `DeclarationError`. A caller that lists every reason then has to list the new ones.
