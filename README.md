@@ -195,7 +195,7 @@ These hold for any declarations, and any sequence of calls on a `Kernel`, as lon
 The proofs stop at `Kernel`, `Declarations` and `Analysis.of`. They say nothing about `Simulation`, its `Report` or any printed text, or that a release will ever start or finish, which is up to the caller and the jobs that run before it.
 
 ## What's only tested
-- **A program that uses the package can be released.** Its release proves some of the package's claims again, so test/callers.sh adds the package to a new project. There it releases and runs each example on this page, and the callers in test/callers/, one of which uses every public function.
+- **A program that uses the package can be released.** Its release proves some of the package's claims again, so test/callers.sh adds the package to a new project. There it releases and runs each example on this page, and the programs in callers/, one of which uses every public function.
 - **A start takes constant time.** test/constant_time.sh counts the instructions that `dispatch` runs on each of its paths, in an unoptimized build. They have to be the same whether there are 2, 30 or 1,000 each of nested jobs, waiting releases, resources, locks and bytes in a frame, or of finished marked jobs that blocked a release which still waits. The script needs valgrind, and is skipped without it. The compiler also checks that `dispatch` leaves the queue's upkeep to the next release or finish.
 - **Keeping to work and holds takes constant time.** The same script counts a lock, each timing path of `advance` and an unlock, with 2, 30 or 1,000 each of nested jobs and locks.
 - **The check decides what it promises to, within seconds.** test/large_checks.sh runs 301 sets of 100 jobs at a load of about 99%, 4,206 of 3 to 1,000 jobs that mix fast and slow ones, two of 1,000 jobs with 100 resources, and three that it has to give up on.
