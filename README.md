@@ -204,7 +204,7 @@ The proofs stop at `Kernel`, `Declarations` and `Analysis.of`. They say nothing 
 - **A kernel takes its memory when it's made.** Tests go right up to both of the limits above, and see that nothing is allocated.
 - **The kernel is compared with a slow model of the policy,** call by call. Besides what's proved, that checks which reason a refusal gives, and that no release is blocked by more than one critical section.
 - **The simulator is compared with a model that visits every tick.** That checks the order of events within a tick, each run, the report's totals after each run, and where a fault stops it.
-- **Every report counts each release once,** as a run, as overdue or as refused, unless it's unfinished and its deadline hasn't passed. Drawn workloads carry on after every fault, and each report is compared with what became of each arrival.
+- **Every report counts each release once,** as a run, as overdue or as refused, unless it's unfinished and its deadline hasn't passed. Drawn workloads carry on after every fault, and each report is compared with what became of each arrival. Another test takes a report after each run of a backlog of 100,000, which would be far too slow if a report visited every waiting release.
 - The report's text and times near the clock's limit have examples worked by hand. Random workloads that pass Baker's schedulability test miss no deadline.
 
 Nothing else checks the calls' times in the table above, or the numbers of words that a kernel takes. bench/main.stet times a start, with a reading of the clock, at about 35 ns for both 10 and 1,000 waiting jobs. For 100,000, whose tables outgrow the cache, it's 110 ns.
