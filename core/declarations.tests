@@ -132,3 +132,21 @@ test "a hold that's too long, repeated or not of a listed resource is refused an
   expect declared.jobs.is_empty() and declared.stack_bound == 0
   expect declared.resources[0].ceilings.at(0) == ceiling
 }
+
+test "of several bad holds, the first is reported" {
+  var declared = Declarations.new()
+  needs = [Need { resource: declared.add_resource("listed") }]
+  too_long = HoldLimit { resource: needs[0].resource, ticks: 5 }
+  stray = HoldLimit { resource: declared.add_resource("not listed"), ticks: 1 }
+  is_marked = each(false, true)
+  for (holds, expected) in [
+    ([too_long, stray], "the job's hold of resource 0 is longer than its work"),
+    ([stray, too_long], "the job has a hold for resource 1, which it doesn't list"),
+  ] {
+    timing = Timing { gap: 10, work: 4, holds: copy holds[..] }
+    outcome = "{declared.add_job("job", 10, 8, needs, timing, is_marked)}" catch error { "{error}" }
+    expect outcome == expected
+  }
+
+  expect declared.jobs.is_empty() and declared.stack_bound == 0
+}

@@ -61,6 +61,20 @@ test "preempted jobs resume in reverse order, with their frames as they left the
   expect kernel.stack_used() == 0 and kernel.deepest_stack() == 64
 }
 
+test "a new frame holds whatever an earlier job left there" {
+  var declared = Declarations.new()
+  a = declared.add_job("a", 10, 2)
+  b = declared.add_job("b", 20, 2)
+  var kernel = Kernel.new(declared)
+  kernel.start(a)
+  kernel.frame().fill(7)
+  kernel.finish()
+
+  kernel.start(b)
+  expect kernel.frame() == [7, 7]
+  expect kernel.deepest_stack() == 2 and kernel.declared.stack_bound == 4
+}
+
 test "a job that overruns is run again for each release, and reported as late" {
   var kernel = three_jobs()
   kernel.start(fast)

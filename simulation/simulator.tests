@@ -108,6 +108,32 @@ test "after a fault, a job is asked again for the action that was refused" {
   expect simulation.run((_, _, edit _) => :finish).job(slow).worst_response == 2
 }
 
+test "a refused action keeps what the job wrote to its frame" {
+  var declared = Declarations.new()
+  a = declared.add_job("a", 10, 1)
+  var simulation = Simulation.new(declared, [Arrival.once(a, 5)])
+  for _ in 0..3 {
+    outcome = simulation
+        .run((_, step, edit frame) => {
+          frame[0] = if step == 0 { 4 } else { frame[0] + 1 }
+          if step == 0 { :compute(1) } else { :unlock }
+        })
+        .text() catch fault {
+      "{fault}"
+    }
+
+    expect outcome == "at tick 6, in job 0: the job has nothing to unlock"
+  }
+
+  report = simulation.run((_, step, edit frame) => {
+    expect step == 1 and frame[0] == 7
+    :finish
+  })
+
+  job = report.job(a)
+  expect (job.runs, job.late_runs, job.worst_response, job.refused_releases) == (1, 0, 1, 0)
+}
+
 test "the release of an undeclared job is a fault once, and the others still run after it" {
   arrivals = [Arrival.once(slow, 1), Arrival.once(JobId(2), 1), Arrival.once(fast, 1)]
   var simulation = two_jobs(arrivals)

@@ -1,8 +1,8 @@
 // The check, on examples that were worked by hand.
 
 import onestack {
-  Analysis, Declarations, HoldLimit, JobId, Kernel, MissingTiming, Need, ResourceId, Timing,
-  Verdict, max_ticks,
+  Analysis, Declarations, HoldLimit, JobId, Kernel, MissingTiming, Need, Refusal, ResourceId,
+  Timing, Verdict, max_ticks,
 }
 
 // Each job is a deadline, a gap and a work.
@@ -95,6 +95,24 @@ test "a larger pool blocks less" {
   expect_result(pool_of(3), :safe, ["8, 2, 10, 2, 0", "36, 14, 50, 14, 0", c])
 }
 
+test "a job needs none of a resource that's declared after it, and its hold is its work" {
+  var declared = Declarations.new()
+  a = declared.add_job("a", 100, 0, timing: Timing { gap: 100, work: 9 })
+  _ = declared.add_resource("bus")
+  add_user(edit declared, "b", (10, 10, 2), none)
+  expect declared.jobs[Int(a)].need(bus) == 0 and declared.jobs[Int(a)].hold(bus) == 9
+
+  var kernel = Kernel.new(declared)
+  kernel.release(a)
+  kernel.dispatch()
+  expect kernel.lock(bus, 1) fails :beyond_need
+  expect "{Refusal.beyond_need}" == "the job would hold more units than it declared"
+  kernel.lock(bus, 0)
+  kernel.advance(9)
+
+  expect_result(declared, :safe, ["71, 29, 100, 29, 0", "8, 2, 10, 2, 0"])
+}
+
 test "the tightest window can be longer than any deadline" {
   expect_result(independent([(7, 4, 3), (10, 40, 5)]), :safe, [
     "0, 7, 11, 11, 0", "0, 10, 11, 11, 0",
@@ -133,6 +151,16 @@ test "past its limits, the check is undecided" {
   full = independent([(202, 202, 101), (206, 206, 103)])
   expect Analysis.of(full).verdict == :safe
   expect Analysis.of(full, max_steps: 30_000) == Analysis { verdict: :undecided }
+}
+
+test "a job without timing is named even if there are too many jobs to decide" {
+  var declared = independent(List.filled(1001, (2000, 2000, 1)))
+  expect "{Analysis.of(declared)}" == "verdict: undecided"
+
+  last = declared.add_job("last", 2000, 0)
+  expect (Analysis.of(declared).text() catch missing { "{missing}" })
+    == "job 1001 (last) has no timing"
+  expect declared.jobs[Int(last)].gap == 0 and declared.jobs[Int(last)].work == max_ticks
 }
 
 test "a fast sampler beside hourly and daily work is decided" {

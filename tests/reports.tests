@@ -2,6 +2,7 @@
 
 import onestack {
   Action, Arrival, Declarations, Fault, JobId, Report, ResourceId, Run, Simulation, Timing,
+  max_ticks,
 }
 import random
 import ./policy { declarations_for, random_timed_model, with_random_marks }
@@ -96,6 +97,31 @@ test "each release that comes too soon is counted as refused" {
   expect next_fault(edit simulation, [:compute(2)]) is none
   expect runs_and_late(simulation.report()) == [(5, 0)]
   expect added_lines(simulation.report()) == ["a: 0 overdue, 5 refused"]
+}
+
+test "a release at the tick on which a run finishes is only refused by the next call" {
+  var simulation = only_a([Arrival.once(a, 0), Arrival.once(a, 2)])
+  script: List<Action> = [:compute(2)]
+  expect simulation.next_run((_, step, edit _) => script.get(step) else :finish)?.finished == 2
+  expect added_lines(simulation.report()).is_empty()
+
+  expect next_fault(edit simulation, script).map(fault => "{fault}")
+    == "at tick 2, in job 0: the job was last released less than its gap ago"
+  expect added_lines(simulation.report()) == ["a: 0 overdue, 1 refused"]
+}
+
+test "a release that's past the clock's limit never arrives, and isn't counted" {
+  var declared = Declarations.new()
+  _ = declared.add_job("a", 10, 0)
+  var simulation =
+    Simulation.new(declared, [Arrival { job: a, first: max_ticks, period: 1, count: 2 }])
+  for _ in 0..2 {
+    expect next_fault(edit simulation, []).map(fault => "{fault}")
+      == "at tick 4611686018427387903: the clock can't count that far"
+  }
+
+  expect runs_and_late(simulation.report()) == [(1, 0)]
+  expect added_lines(simulation.report()).is_empty()
 }
 
 test "the releases of undeclared jobs are counted in one total" {
