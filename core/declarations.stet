@@ -31,7 +31,7 @@ pub type Job {
   // preempt one whose relative deadline is longer.
   pub readonly deadline: Ticks,
   pub readonly frame_size: Size,
-  // Whether it's marked, so that no other job starts between its start and its finish.
+  // A job that has this is called marked. No other job starts between its start and its finish.
   pub readonly never_preempted: Bool,
   // The units that it may hold of each resource that was declared before it.
   internal readonly needs: List<Size>,
@@ -125,7 +125,7 @@ pub fn Declarations.add_resource(edit self, name: Str, units: Size = 1) -> Resou
 
 // Declares a job that has to finish within `deadline` ticks of each release, and that uses
 // `frame_size` bytes of the stack from its start to its finish. A kernel keeps it to its `timing`.
-// If it's `never_preempted`, nothing ever goes on top of its frame.
+// `never_preempted` marks it, so that nothing ever goes on top of its frame.
 pub fn Declarations.add_job(
   edit self,
   name: Str,

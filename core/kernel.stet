@@ -39,8 +39,8 @@ pub type Kernel {
   claim every frame in @stack.frames() { is_as_declared(frame, @declared, @now) }
   claim is_nested(@stack.frames(), @declared)
   // Nothing is ever on top of a marked job.
-  claim every frame in @stack.open_frames() { not @declared.is_marked(frame.request.job) }
-  claim @stack.is_capped == (@stack.top() is some(top) and @declared.is_marked(top.request.job))
+  claim every frame in @stack.unmarked_frames() { not @declared.is_marked(frame.request.job) }
+  claim @stack.is_top_marked == (@stack.top() is some(top) and @declared.is_marked(top.request.job))
   // A request that's earlier than a started job came after it, so its relative deadline is shorter.
   claim every frame in @stack.frames() {
     every request in @queue.waiting() {
@@ -79,7 +79,7 @@ pub type Kernel {
     is_owed(
       request,
       blocked_so_far(@timeline, @declared, request) - by_marked,
-      @stack.open_frames(),
+      @stack.unmarked_frames(),
     )
   }
   // Each marked run that's remembered is later than the next job to start, and than a marked one
@@ -87,7 +87,7 @@ pub type Kernel {
   claim every run in @marked_runs.runs {
     run.finished <= @now
       and ((@stack.top() is some(top) and top.request.deadline < run.deadline)
-        or (not @stack.is_capped
+        or (not @stack.is_top_marked
           and any request in @queue.waiting() { request.deadline < run.deadline }))
   }
   claim every frame in @stack.frames() {
@@ -225,7 +225,7 @@ fn too_many_releases() -> never { panic("a kernel can't count 2^63 releases") }
 // can't finish first, so it's on top when the release starts, and all that it has run in between is
 // blocking time. That saves `advance` from visiting the jobs that wait.
 fn Kernel.blocker_ran(self, deadline: Int) -> Ticks {
-  frames = @stack.open_frames()
+  frames = @stack.unmarked_frames()
   later = frames.partition_point(frame => frame.request.deadline > deadline)
   if later > 0 { frames[later - 1].ran } else { 0 }
 }
@@ -278,7 +278,7 @@ pub fn Kernel.is_start_due(self) -> Bool {
 
   // An earlier deadline is only kept waiting by a marked job, or while the earliest fails the
   // ceiling test.
-  claim result or @stack.is_capped or every request in @queue.waiting() {
+  claim result or @stack.is_top_marked or every request in @queue.waiting() {
     (@stack.top() is some(top) and top.request.deadline <= request.deadline)
       or any first in @queue.waiting() {
         first.deadline <= request.deadline
@@ -297,7 +297,7 @@ fn Kernel.due_request(self) -> Request? {
   request = try @queue.first()
   proof ceiling_is_the_policys(@locks, @declared, request.job)
   if @stack.top() is some(top) and top.request.deadline <= request.deadline { return none }
-  if @stack.is_capped { return none }
+  if @stack.is_top_marked { return none }
   if @declared.jobs[Int(request.job)].deadline < @locks.ceiling() { request } else { none }
 }
 
@@ -322,7 +322,7 @@ pub fn Kernel.advance(edit self, ticks: Ticks) fails Refusal {
   // Time only passes with an earlier deadline waiting if the running job is marked, or in a
   // critical section.
   claim if succeeds
-      and not @stack.is_capped
+      and not @stack.is_top_marked
       and @stack.top() is some(top)
       and @locks.last_holder() != top.request.job {
     every request in @queue.waiting() { top.request.deadline <= request.deadline }
@@ -430,7 +430,7 @@ pub fn Kernel.finish(edit self) -> ignorable Run fails Refusal {
   job = @acting_job()
   if @locks.last_holder() == job { fail :still_locked }
   proof nothing_is_blocked(self)
-  is_marked = @stack.is_capped
+  is_marked = @stack.is_top_marked
   frame = @stack.pop()
   @queue.settle()
 
@@ -542,7 +542,7 @@ spec fn blocked_by_marked(
   now: Int,
 ) -> Int {
   spec released = released_at(request, declared)
-  if stack.is_capped and stack.top() is some(top) and top.request.deadline > request.deadline {
+  if stack.is_top_marked and stack.top() is some(top) and top.request.deadline > request.deadline {
     now - released
   } else {
     blocked_by(finished.runs, released, request.deadline)
@@ -591,7 +591,7 @@ proof fn start_fits(kernel: Kernel, request: Request) {
 // start.
 proof fn nothing_is_blocked(kernel: Kernel) {
   require not kernel.is_start_due()
-  claim if not kernel.stack.is_capped
+  claim if not kernel.stack.is_top_marked
       and kernel.stack.top() is some(top)
       and kernel.locks.last_holder() != top.request.job {
     every request in kernel.queue.waiting() { top.request.deadline <= request.deadline }

@@ -1,5 +1,5 @@
-// A job that's never preempted finishes before the releases that it has blocked can start. This
-// remembers its run until they have, so that a finish needn't visit them.
+// A marked job finishes before the releases that it has blocked can start. This remembers its
+// run until they have, so that a finish needn't visit them.
 
 import ./ticks { Ticks }
 

@@ -25,8 +25,8 @@ pub spec fn busy_from_now(kernel: Kernel, deadline: Int) -> Busy {
   Busy {
     deadline,
     start: kernel.now,
-    depth: kernel.stack.open_frames().size,
-    marked: if kernel.stack.is_capped { kernel.running() } else { none },
+    depth: kernel.stack.unmarked_frames().size,
+    marked: if kernel.stack.is_top_marked { kernel.running() } else { none },
     ran: kernel.stack.top()?.ran else 0,
   }
 }

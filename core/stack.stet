@@ -21,11 +21,11 @@ pub type Stack {
   pub readonly depth: Size = 0,
   // The most bytes that have been in use at once.
   pub readonly deepest: Size = 0,
-  // Whether the top frame is one that nothing may go on top of.
-  pub readonly is_capped: Bool = false,
+  // Whether the top frame is a marked job's. No other can be, since nothing goes on top of one.
+  pub readonly is_top_marked: Bool = false,
 }
   claim @depth <= @slots.size
-  claim if @is_capped { @depth > 0 }
+  claim if @is_top_marked { @depth > 0 }
   claim every frame in @frames() { frame.base <= frame.end <= @deepest }
   claim @deepest <= @bytes.size
   // No byte is wasted between frames.
@@ -46,8 +46,8 @@ pub fn Stack.new(size: Size, max_depth: Size) -> Stack {
 // The frames, from the oldest to the newest.
 pub fn Stack.frames(self) -> [Frame] { @slots[..@depth] }
 
-// The frames that others may go on top of.
-pub fn Stack.open_frames(self) -> [Frame] { @slots[..@depth - Int(@is_capped)] }
+// All of the frames but a marked job's.
+pub fn Stack.unmarked_frames(self) -> [Frame] { @slots[..@depth - Int(@is_top_marked)] }
 
 pub fn Stack.top(self) -> Frame? {
   if @depth > 0 { @slots[@depth - 1] } else { none }
@@ -71,15 +71,15 @@ pub fn Stack.push(
   started: Ticks,
   blocked: Int,
   size: Size,
-  is_cap: Bool,
+  is_marked: Bool,
 ) {
   require @depth < @slots.size, size <= @bytes.size - @used()
-  proved require not @is_capped
+  proved require not @is_top_marked
 
   base = @used()
   @slots[@depth] = Frame { request, started, blocked, base, end: base + size }
   @depth += 1
-  @is_capped = is_cap
+  @is_top_marked = is_marked
   @deepest = max(@deepest, base + size)
 }
 
@@ -92,6 +92,6 @@ pub fn Stack.pop(edit self) -> Frame {
   require @depth > 0
 
   @depth -= 1
-  @is_capped = false
+  @is_top_marked = false
   @slots[@depth]
 }

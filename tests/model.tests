@@ -169,7 +169,7 @@ test "they also agree when jobs have timing" (seed: u64) {
   expect_agreement(edit rng, model)
 }
 
-test "they also agree when some jobs are never preempted" (seed: u64) {
+test "they also agree when some jobs are marked" (seed: u64) {
   var rng = random.new(seed)
   unmarked = if rng.below(2) == 0 { random_model(edit rng) } else { random_timed_model(edit rng) }
   model = with_random_marks(edit rng, unmarked)

@@ -153,7 +153,7 @@ pub fn random_model(edit rng: random.Rng) -> Model {
   Model { units, jobs }
 }
 
-// Marks a few of the jobs as never preempted, or most, or all.
+// Marks a few of the jobs, or most, or all.
 pub fn with_random_marks(edit rng: random.Rng, take model: Model) -> Model {
   quarters = 1 + rng.below(4)
   for edit job in model.jobs { job.never_preempted = rng.below(4) < quarters }

@@ -231,7 +231,7 @@ test "they also agree when jobs have timing, whether or not they keep to it" (se
   }
 }
 
-test "they also agree when some jobs are never preempted" (seed: u64) {
+test "they also agree when some jobs are marked" (seed: u64) {
   var rng = random.new(seed)
   for _ in 0..10 {
     unmarked = if rng.below(4) > 0 { random_model(edit rng) } else { random_timed_model(edit rng) }
