@@ -2,15 +2,14 @@
 
 part responses
 
-import ./blocking { blocked_so_far, extended, is_owed, time_blocked }
+import ./blocking { Blocking, extended, time_blocked, unmarked_blocker_ran }
 import ./declarations { Declarations, Job, JobId, ResourceId, frame_fits }
 import ./locks {
   Hold, Locks, held_beneath, ceiling_is_the_policys, held_by, passes_when_unlocked,
   passes_ceiling_test, has_run_limits, rest_of_need_is_free, run_limit_is_the_least, start_has_room,
   taken,
 }
-import ./marked_runs { MarkedRun, MarkedRuns, blocked_by }
-import ./queue { Queue, Request }
+import ./queue { Queue, Request, released_at }
 import ./stack { Frame, Stack }
 import ./ticks { Ticks, max_ticks }
 
@@ -23,7 +22,7 @@ pub type Kernel {
   queue: Queue,
   stack: Stack,
   locks: Locks,
-  marked_runs: MarkedRuns,
+  blocking: Blocking,
   // What really ran in each tick, which the blocking times are proved against. It takes no memory.
   timeline: ProofOnly<List<Int?>> = proof_only([]),
 }
@@ -73,26 +72,7 @@ pub type Kernel {
     @stack.top() is some(top)
       and every request in @queue.waiting() { top.request.deadline <= request.deadline }
   }
-  claim @timeline.size == @now
-  claim every request in @queue.waiting() {
-    spec by_marked = blocked_by_marked(request, @declared, @stack, @marked_runs, @now)
-    is_owed(
-      request,
-      blocked_so_far(@timeline, @declared, request) - by_marked,
-      @stack.unmarked_frames(),
-    )
-  }
-  // Each marked run that's remembered is later than the next job to start, and than a marked one
-  // that's running.
-  claim every run in @marked_runs.runs {
-    run.finished <= @now
-      and ((@stack.top() is some(top) and top.request.deadline < run.deadline)
-        or (not @stack.is_top_marked
-          and any request in @queue.waiting() { request.deadline < run.deadline }))
-  }
-  claim every frame in @stack.frames() {
-    frame.blocked == blocked_so_far(@timeline, @declared, frame.request)
-  }
+  claim @blocking.is_exact(@timeline, @queue.waiting(), @stack, @declared, @now)
   // A call that's refused changes nothing. `frame` only lends some bytes, so it can't either.
   claim every pub method except [frame] {
     if fails { identical(self, old self) }
@@ -185,8 +165,8 @@ pub fn Kernel.new(take declared: Declarations) -> Kernel {
   stack = Stack.new(declared.stack_bound, declared.jobs.size)
   locks = Locks.new(declared)
   next_releases = List.filled(declared.jobs.size, 0)
-  marked_runs = MarkedRuns.new(declared.jobs.count(job => job.never_preempted))
-  Kernel { declared, next_releases, queue, stack, locks, marked_runs }
+  blocking = Blocking.new(declared)
+  Kernel { declared, next_releases, queue, stack, locks, blocking }
 }
 
 // Asks for the job to be run once, by its deadline from now. It may be released again before then,
@@ -214,21 +194,13 @@ pub fn Kernel.release(edit self, job: JobId) fails Refusal {
   if @now < @next_releases[Int(job)] { fail :too_soon }
   @next_releases[Int(job)] = @now + declaration.gap
   deadline = @now + declaration.deadline
-  @queue.add(Request { job, deadline, order: @release_count, blocker_ran: @blocker_ran(deadline) })
+  blocker_ran = unmarked_blocker_ran(@stack, deadline)
+  @queue.add(Request { job, deadline, order: @release_count, blocker_ran })
   @release_count = @release_count.checked_add(1) else too_many_releases()
 }
 
 // At one release each nanosecond, it takes 292 years to get here.
 fn too_many_releases() -> never { panic("a kernel can't count 2^63 releases") }
-
-// Only one unmarked job can block a release: the highest on the stack with a later deadline. It
-// can't finish first, so it's on top when the release starts, and all that it has run in between is
-// blocking time. That saves `advance` from visiting the jobs that wait.
-fn Kernel.blocker_ran(self, deadline: Int) -> Ticks {
-  frames = @stack.unmarked_frames()
-  later = frames.partition_point(frame => frame.request.deadline > deadline)
-  if later > 0 { frames[later - 1].ran } else { 0 }
-}
 
 // Starts the waiting job with the earliest deadline, if that's earlier than the running job's and
 // it passes the ceiling test. Returns the job that's to run now, whether it's new or not, or none
@@ -261,9 +233,8 @@ pub fn Kernel.dispatch(edit self) -> ignorable JobId? {
     proof start_has_room(@locks, @declared, request.job)
     @queue.take_first()
     job = @declared.jobs[Int(request.job)]
-    by_unmarked = (@stack.top()?.ran else 0) - request.blocker_ran
-    by_marked = @marked_runs.blocked_next(released: request.deadline - job.deadline)
-    @stack.push(request, @now, by_unmarked + by_marked, job.frame_size, job.never_preempted)
+    blocked = @blocking.time_at_start(request, request.deadline - job.deadline, @stack)
+    @stack.push(request, @now, blocked, job.frame_size, job.never_preempted)
   }
 
   @running()
@@ -435,8 +406,13 @@ pub fn Kernel.finish(edit self) -> ignorable Run fails Refusal {
   @queue.settle()
 
   deadline = frame.request.deadline
-  if is_marked { @marked_runs.add(MarkedRun { deadline, finished: @now }) }
-  if not @marked_runs.runs.is_empty() { @marked_runs.keep_later_than(@queue.first()?.deadline) }
+  @blocking.note_finish(deadline, is_marked, @now, @queue)
+
+  // A marked job's part in each request's blocking is the same now that its frame is gone.
+  prove every request in @queue.waiting() {
+    @blocking.blocked_by_marked(request, @stack, @declared, @now)
+      == (old @blocking).blocked_by_marked(request, old @stack, @declared, @now)
+  }
 
   released = deadline - @declared.jobs[Int(job)].deadline
   Run { job, released, started: frame.started, finished: @now, deadline, blocked: frame.blocked }
@@ -521,8 +497,7 @@ pub spec fn Kernel.keeps_frames_of(self, before: Kernel, depth: Int) -> Bool {
 }
 
 spec fn was_released(request: Request, declared: Declarations, now: Int) -> Bool {
-  0 <= Int(request.job) < declared.jobs.size
-    and 0 <= request.deadline - declared.jobs[Int(request.job)].deadline <= now
+  0 <= Int(request.job) < declared.jobs.size and 0 <= released_at(request, declared) <= now
 }
 
 spec fn is_as_declared(frame: Frame, declared: Declarations, now: Int) -> Bool {
@@ -531,22 +506,6 @@ spec fn is_as_declared(frame: Frame, declared: Declarations, now: Int) -> Bool {
     and frame.end - frame.base == declared.jobs[Int(frame.request.job)].frame_size
     and (declared.is_marked(frame.request.job)
       or frame.end <= declared.bound_down_to(declared.deadline_of(frame.request.job)))
-}
-
-// How long a request that waits has been blocked by a marked job, which may still be running.
-spec fn blocked_by_marked(
-  request: Request,
-  declared: Declarations,
-  stack: Stack,
-  finished: MarkedRuns,
-  now: Int,
-) -> Int {
-  spec released = released_at(request, declared)
-  if stack.is_top_marked and stack.top() is some(top) and top.request.deadline > request.deadline {
-    now - released
-  } else {
-    blocked_by(finished.runs, released, request.deadline)
-  }
 }
 
 // Each frame has an earlier deadline than those below it, and a shorter relative one.

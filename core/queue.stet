@@ -1,10 +1,11 @@
 // The releases that haven't started yet, earliest deadline first.
 
-import ./declarations { JobId }
+import ./declarations { Declarations, JobId }
 import ./ticks { Ticks }
 
 // One release of a job. Its deadline is absolute, and `order` counts the releases before it.
-// `blocker_ran` is how long the one job that could block it had run when it was released.
+// `blocker_ran` is how long the unmarked job that could block it had run when it was released. A
+// marked job can block it too, and blocking.stet explains both.
 pub data Request { job: JobId, deadline: Int, order: Int, blocker_ran: Ticks = 0 }
 
 // Removing a heap's first item takes logarithmic time, which a start can't afford. So `take_first`
@@ -62,6 +63,11 @@ pub fn Queue.settle(edit self) {
 
 fn comes_before(a: Request, b: Request) -> Bool {
   a.deadline < b.deadline or (a.deadline == b.deadline and a.order < b.order)
+}
+
+// The tick of a request's release.
+pub spec fn released_at(request: Request, declared: Declarations) -> Int {
+  request.deadline - declared.deadline_of(request.job)
 }
 
 // The requests that haven't been taken, in no particular order.

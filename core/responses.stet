@@ -81,10 +81,6 @@ spec fn is_in_order(kernel: Kernel, busy: Busy) -> Bool {
     }
 }
 
-spec fn released_at(request: Request, declared: Declarations) -> Int {
-  request.deadline - declared.deadline_of(request.job)
-}
-
 // A marked job passed the ceiling test when it started, so once it has finished, the jobs that were
 // beneath it can't hold back an urgent run.
 spec fn is_clear_beneath(kernel: Kernel, busy: Busy) -> Bool {
