@@ -1,6 +1,6 @@
 // The scheduler. It's told what happens, and says which job runs.
 
-part responses
+part invariants, responses
 
 import ./blocking { Blocking, extended, time_blocked, unmarked_blocker_ran }
 import ./declarations { Declarations, Job, JobId, ResourceId, frame_fits }
@@ -26,53 +26,13 @@ pub type Kernel {
   // What really ran in each tick, which the blocking times are proved against. It takes no memory.
   timeline: ProofOnly<List<Int?>> = proof_only([]),
 }
-  claim every request in @queue.waiting() { was_released(request, @declared, @now) }
-  // Each request that waits has its own place in the order of releases.
-  claim every request in @queue.waiting() {
-    request.order < @release_count
-      and every other in @queue.waiting() { other.order != request.order or other == request }
-  }
-  claim @stack.bytes.size == @declared.stack_bound and @stack.slots.size == @declared.jobs.size
-  claim @next_releases.size == @declared.jobs.size
-  claim every j, next in @next_releases { next <= @now + @declared.jobs[j].gap }
-  claim every frame in @stack.frames() { is_as_declared(frame, @declared, @now) }
-  claim is_nested(@stack.frames(), @declared)
-  // Nothing is ever on top of a marked job.
-  claim every frame in @stack.unmarked_frames() { not @declared.is_marked(frame.request.job) }
-  claim @stack.is_top_marked == (@stack.top() is some(top) and @declared.is_marked(top.request.job))
-  // A request that's earlier than a started job came after it, so its relative deadline is shorter.
-  claim every frame in @stack.frames() {
-    every request in @queue.waiting() {
-      if request.deadline < frame.request.deadline {
-        @declared.deadline_of(request.job) < @declared.deadline_of(frame.request.job)
-      }
-    }
-  }
-  claim @locks.is_sound(@declared)
-  claim has_run_limits(@locks.holds, @declared)
-  // No run ever computes for longer than its work.
-  claim every frame in @stack.frames() { frame.ran <= @declared.jobs[Int(frame.request.job)].work }
-  claim every hold in @locks.holds {
-    any frame in @stack.frames() { frame.request.job == hold.job }
-  }
-  claim every hold in @locks.holds {
-    every frame in @stack.frames() { frame.request.job != hold.job or hold.since <= frame.ran }
-  }
-  // No job ever holds more than it declared.
-  claim every j, job in @declared.jobs {
-    every r in 0..@declared.resources.size {
-      held_by(@locks.holds, JobId(j), r) <= job.need(ResourceId(r))
-    }
-  }
-  // What the jobs beneath a frame hold leaves enough for its needs, and for those of any job whose
-  // relative deadline is as short. So once it has unlocked, no earlier deadline is held back.
-  claim every frame in @stack.frames() { @locks.leaves_room_for(@declared, frame.request.job) }
-  // `Queue.first` can only hide a request that has no claim to run.
-  claim if @queue.is_first_taken {
-    @stack.top() is some(top)
-      and every request in @queue.waiting() { top.request.deadline <= request.deadline }
-  }
+  // What's true between calls. invariants.stet defines the first four.
+  claim is_queue_sound(@queue, @release_count, @stack, @declared, @now)
+  claim is_stack_sound(@stack, @declared, @now)
+  claim are_locks_sound(@locks, @stack, @declared)
+  claim is_timing_kept(@next_releases, @stack, @locks, @declared, @now)
   claim @blocking.is_exact(@timeline, @queue.waiting(), @stack, @declared, @now)
+
   // A call that's refused changes nothing. `frame` only lends some bytes, so it can't either.
   claim every pub method except [frame] {
     if fails { identical(self, old self) }
@@ -83,6 +43,11 @@ pub type Kernel {
       @running() == job and @stack.depth == old @stack.depth
     }
   }
+  // The deepest use starts at 0, so it's always the most that has been in use after any call.
+  claim every pub method except [frame] {
+    @deepest_stack() == max((old self).deepest_stack(), @stack_used())
+  }
+
   // What each call leaves alone. These also cover any method that's added later.
   claim every pub method except [frame] {
     identical(@declared, old @declared)
@@ -99,10 +64,6 @@ pub type Kernel {
     every i in 0..min(@stack.depth, old @stack.depth) {
       @stack.slots[i].ran == (old @stack).slots[i].ran
     }
-  }
-  // The deepest use starts at 0, so it's always the most that has been in use after any call.
-  claim every pub method except [frame] {
-    @deepest_stack() == max((old self).deepest_stack(), @stack_used())
   }
 
 // What became of one release of a job. Its first four times are readings of the clock.
@@ -493,29 +454,6 @@ pub spec fn Kernel.keeps_frames_of(self, before: Kernel, depth: Int) -> Bool {
     spec frame = before.stack.slots[i]
     @stack.slots[i] == Frame { ..frame, ran: @stack.slots[i].ran }
       and every at in frame.base..frame.end { @stack.bytes[at] == before.stack.bytes[at] }
-  }
-}
-
-spec fn was_released(request: Request, declared: Declarations, now: Int) -> Bool {
-  0 <= Int(request.job) < declared.jobs.size and 0 <= released_at(request, declared) <= now
-}
-
-spec fn is_as_declared(frame: Frame, declared: Declarations, now: Int) -> Bool {
-  was_released(frame.request, declared, now)
-    and frame.ran <= now
-    and frame.end - frame.base == declared.jobs[Int(frame.request.job)].frame_size
-    and (declared.is_marked(frame.request.job)
-      or frame.end <= declared.bound_down_to(declared.deadline_of(frame.request.job)))
-}
-
-// Each frame has an earlier deadline than those below it, and a shorter relative one.
-spec fn is_nested(frames: [Frame], declared: Declarations) -> Bool {
-  every i in 0..frames.size {
-    every j in 0..i {
-      frames[i].request.deadline < frames[j].request.deadline
-        and declared.deadline_of(frames[i].request.job)
-          < declared.deadline_of(frames[j].request.job)
-    }
   }
 }
 
