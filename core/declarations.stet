@@ -1,6 +1,7 @@
 // What a firmware author says about a system before it runs, and what follows from that.
 
 import ./ceilings { Ceilings, no_ceiling }
+import ./stack_bound { StackBound }
 import ./ticks { Ticks, max_ticks }
 
 // Jobs and resources are each numbered from 0, in the order in which they were declared.
@@ -42,46 +43,17 @@ pub type Job {
   holds: List<Ticks>,
 }
 
-// The most bytes that are in use while a marked job with this relative deadline runs.
-type Peak { deadline: Ticks, bytes: Size }
-
 pub type Declarations {
   pub readonly resources: List<Resource> = [],
   pub readonly jobs: List<Job> = [],
-  // The largest unmarked frame for each relative deadline. Jobs that share a deadline can't preempt
-  // each other, so only one of them is ever on the stack.
-  largest_frames: Map<Ticks, Size> = Map(),
-  unmarked_bound: Size = 0,
-  // There's one for each marked job.
-  peaks: List<Peak> = [],
+  internal readonly bound: StackBound = StackBound.new(),
   // The most bytes that the shared stack can ever need.
   pub readonly stack_bound: Size = 0,
 }
   claim every job in @jobs { is_covered(job, @resources) }
   claim every job in @jobs { job.has_timing() or is_timed_as(job, none) }
   claim every r, resource in @resources { is_called_for(resource.ceilings, r, @jobs) }
-  claim every job in @jobs {
-    job.never_preempted
-      or (@largest_frames.get(job.deadline) is some(size) and job.frame_size <= size)
-  }
-  // So the bound isn't padded: each of its terms is the frame of some job.
-  claim every deadline, size in @largest_frames {
-    any job in @jobs {
-      not job.never_preempted and job.deadline == deadline and job.frame_size == size
-    }
-  }
-  claim @unmarked_bound == @largest_frames.values().sum()
-  claim every job in @jobs {
-    if job.never_preempted {
-      any peak in @peaks { is_peak_of(peak, job, @largest_frames) }
-    }
-  }
-  claim every peak in @peaks {
-    any job in @jobs {
-      job.never_preempted and is_peak_of(peak, job, @largest_frames)
-    }
-  }
-  claim is_largest(@stack_bound, @unmarked_bound, @peaks) and @stack_bound <= max_stack_size
+  claim identical(@bound.jobs, @jobs) and @stack_bound == @bound.bytes
 
 pub type DeclarationError =
   | unknown_resource(ResourceId)
@@ -105,9 +77,6 @@ DeclarationError is Shown {
     }
   }
 }
-
-// No list can be longer than this.
-const max_stack_size = 1 << 48
 
 pub fn Declarations.new() -> Declarations { Declarations {} }
 
@@ -141,7 +110,7 @@ pub fn Declarations.add_job(
   // It's only refused for a bad need or hold, or if the bound would be too large.
   claim succeeds
     == (are_valid(needs, old @resources)
-      and (old self).has_room_for(deadline, frame_size, never_preempted)
+      and (old @bound).has_room_for(deadline, frame_size, never_preempted)
       and if timing is some(given) { has_valid_holds(given, needs) })
   claim if fails { identical(self, old self) }
   claim if succeeds {
@@ -159,77 +128,30 @@ pub fn Declarations.add_job(
   claim if succeeds { identical(@jobs, old @jobs + [@jobs[Int(result)]]) }
   claim @resources.size == old @resources.size and @keeps_resources_of(old self)
 
+  // Everything that can be refused comes first, in the order in which it's reported.
   needed = units_by_resource(@resources, needs)
-  largest = @largest_frames.get(deadline) else 0
-  growth = max(frame_size - largest, 0)
-  deepest = if never_preempted {
-    @bytes_beneath(deadline) + frame_size
-  } else {
-    @deepest_through(deadline) + growth
-  }
+  addition = @bound.addition_for(deadline, frame_size, never_preempted) else fail :stack_too_large
+  holds = if timing is some(given) { holds_by_resource(@resources.size, needs, given) } else { [] }
 
-  if deepest > max_stack_size { fail :stack_too_large }
-
-  var job = Job {
-    name,
-    deadline,
-    frame_size,
-    never_preempted,
-    needs: needed,
-    gap: 0,
-    work: max_ticks,
-    holds: [],
-  }
-
-  if timing is some(given) {
-    job.gap = given.gap
-    job.work = given.work
-    job.holds = holds_by_resource(@resources.size, needs, given)
-  }
-
-  if never_preempted {
-    @peaks.push(Peak { deadline, bytes: deepest })
-  } else {
-    @largest_frames[deadline] = largest + growth
-    @unmarked_bound += growth
-    for edit peak in @peaks {
-      if peak.deadline < deadline { peak.bytes += growth }
-    }
-  }
-
-  @stack_bound = max(@stack_bound, deepest)
-  for index, units in job.needs { @resources[index].ceilings.add_need(units, deadline) }
+  gap = timing?.gap else 0
+  work = timing?.work else max_ticks
+  job = Job { name, deadline, frame_size, never_preempted, needs: needed, gap, work, holds }
+  @bound.add(job, addition)
+  @stack_bound = @bound.bytes
+  add_to_ceilings(edit @resources, needs, deadline)
   @jobs.push(job)
   JobId(@jobs.size - 1)
 }
 
-// The most bytes that can be in use when a job with this relative deadline starts.
-fn Declarations.bytes_beneath(self, deadline: Ticks) -> Int {
-  claim result == @bound_down_to(deadline + 1) and 0 <= result <= @unmarked_bound
+fn add_to_ceilings(edit resources: [Resource], needs: [Need], deadline: Ticks) {
+  proved require every need in needs { 0 <= Int(need.resource) < resources.size }
+  claim has_ceilings_with(resources, old resources, needs, deadline)
 
-  var bytes = 0
-  for other, size in @largest_frames {
-    invariant 0 <= bytes <= @unmarked_bound - _rest.entry_list().sum(entry => entry.value)
+  for i, need in needs {
+    invariant has_ceilings_with(resources, old resources, needs[..i], deadline)
 
-    if other > deadline { bytes += size }
+    resources[Int(need.resource)].ceilings.add_need(need.units, deadline)
   }
-
-  bytes
-}
-
-// The largest of the bound's sums that count the unmarked frame with this relative deadline.
-fn Declarations.deepest_through(self, deadline: Ticks) -> Size {
-  claim @unmarked_bound <= result
-  claim every peak in @peaks { peak.deadline >= deadline or peak.bytes <= result }
-  claim result == @unmarked_bound
-    or any peak in @peaks { peak.deadline < deadline and peak.bytes == result }
-
-  var deepest = @unmarked_bound
-  for peak in @peaks {
-    if peak.deadline < deadline { deepest = max(deepest, peak.bytes) }
-  }
-
-  deepest
 }
 
 fn units_by_resource(resources: [Resource], needs: [Need]) -> List<Size> fails DeclarationError {
@@ -346,6 +268,22 @@ spec fn is_covered(job: Job, resources: [Resource]) -> Bool {
   }
 }
 
+// The resources are as before, but their ceilings also count these needs of a job's.
+spec fn has_ceilings_with(
+  resources: [Resource],
+  before: [Resource],
+  needs: [Need],
+  deadline: Int,
+) -> Bool {
+  resources.size == before.size and every r, resource in resources {
+    resource.name == before[r].name and resource.units == before[r].units and every free: Size {
+      spec is_short = any need in needs { Int(need.resource) == r and free < need.units }
+      spec ceiling = before[r].ceilings.at(free)
+      resource.ceilings.at(free) == if is_short { min(ceiling, deadline) } else { ceiling }
+    }
+  }
+}
+
 // A resource only has a ceiling if some job with that deadline needs more of it than is free.
 spec fn is_called_for(ceilings: Ceilings, resource: Int, jobs: [Job]) -> Bool {
   every free: Size {
@@ -366,49 +304,4 @@ internal spec fn Declarations.is_marked(self, job: JobId) -> Bool {
 
 internal spec fn Declarations.frame_size_of(self, job: JobId) -> Int {
   @jobs.get(Int(job))?.frame_size else 0
-}
-
-// The most bytes that unmarked jobs with this relative deadline or a longer one can use together.
-internal spec fn Declarations.bound_down_to(self, deadline: Int) -> Int {
-  sum_down_to(@largest_frames, deadline)
-}
-
-spec fn sum_down_to(frames: Map<Ticks, Size>, deadline: Int) -> Int {
-  frames.entry_list().sum(entry => if entry.key >= deadline { entry.value } else { 0 })
-}
-
-// It's the job's own frame, plus the largest unmarked one of each longer deadline.
-spec fn is_peak_of(peak: Peak, job: Job, frames: Map<Ticks, Size>) -> Bool {
-  peak.deadline == job.deadline
-    and peak.bytes == job.frame_size + sum_down_to(frames, job.deadline + 1)
-}
-
-spec fn is_largest(bound: Int, unmarked_bound: Int, peaks: [Peak]) -> Bool {
-  unmarked_bound <= bound
-    and (every peak in peaks { peak.bytes <= bound })
-    and (bound == unmarked_bound or any peak in peaks { bound == peak.bytes })
-}
-
-// With this job too, none of the bound's sums would pass the limit.
-spec fn Declarations.has_room_for(self, deadline: Ticks, frame_size: Int, is_marked: Bool) -> Bool {
-  if is_marked {
-    return frame_size + @bound_down_to(deadline + 1) <= max_stack_size
-  }
-
-  spec room = max_stack_size + (@largest_frames.get(deadline) else 0) - frame_size
-  @largest_frames.values().sum() <= room and every job in @jobs {
-    if job.never_preempted and job.deadline < deadline {
-      job.frame_size + @bound_down_to(job.deadline + 1) <= room
-    }
-  }
-}
-
-// The bound has room for a job's frame on top of those of all the jobs that it can preempt.
-internal proof fn frame_fits(declared: Declarations, job: Job, preempted_deadline: Int) {
-  require declared.jobs.has(job), job.deadline < preempted_deadline
-  claim 0 <= declared.bound_down_to(preempted_deadline)
-
-  spec end = declared.bound_down_to(preempted_deadline) + job.frame_size
-  claim end <= declared.stack_bound
-  claim job.never_preempted or end <= declared.bound_down_to(job.deadline)
 }

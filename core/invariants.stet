@@ -84,7 +84,7 @@ spec fn is_as_declared(frame: Frame, declared: Declarations, now: Int) -> Bool {
     and frame.ran <= now
     and frame.end - frame.base == declared.jobs[Int(frame.request.job)].frame_size
     and (declared.is_marked(frame.request.job)
-      or frame.end <= declared.bound_down_to(declared.deadline_of(frame.request.job)))
+      or frame.end <= declared.bound.down_to(declared.deadline_of(frame.request.job)))
 }
 
 // Each frame has an earlier deadline than those below it, and a shorter relative one.

@@ -3,7 +3,7 @@
 part invariants, responses
 
 import ./blocking { Blocking, extended, time_blocked, unmarked_blocker_ran }
-import ./declarations { Declarations, Job, JobId, ResourceId, frame_fits }
+import ./declarations { Declarations, Job, JobId, ResourceId }
 import ./locks {
   Hold, Locks, held_beneath, ceiling_is_the_policys, held_by, passes_when_unlocked,
   passes_ceiling_test, has_run_limits, rest_of_need_is_free, run_limit_is_the_least, start_has_room,
@@ -11,6 +11,7 @@ import ./locks {
 }
 import ./queue { Queue, Request, released_at }
 import ./stack { Frame, Stack }
+import ./stack_bound { frame_fits }
 import ./ticks { Ticks, max_ticks }
 
 pub type Kernel {
@@ -465,7 +466,7 @@ proof fn start_fits(kernel: Kernel, request: Request) {
   claim kernel.stack.depth < kernel.stack.slots.size
   claim kernel.stack.used() + job.frame_size <= kernel.declared.stack_bound
   claim job.never_preempted
-    or kernel.stack.used() + job.frame_size <= kernel.declared.bound_down_to(job.deadline)
+    or kernel.stack.used() + job.frame_size <= kernel.declared.bound.down_to(job.deadline)
 
   spec below = if kernel.stack.top() is some(top) {
     kernel.declared.deadline_of(top.request.job)
@@ -473,7 +474,7 @@ proof fn start_fits(kernel: Kernel, request: Request) {
     job.deadline + 1
   }
 
-  frame_fits(kernel.declared, job, below)
+  frame_fits(kernel.declared.bound, job, below)
 
   // No job is on the stack twice, since each has a shorter deadline than the one beneath it.
   pigeonhole_in_range(
