@@ -43,13 +43,13 @@ spec fn is_stack_sound(stack: Stack, declared: Declarations, now: Int) -> Bool {
 
 spec fn are_locks_sound(locks: Locks, stack: Stack, declared: Declarations) -> Bool {
   locks.is_sound(declared)
-    and (every hold in locks.holds {
-      any frame in stack.frames() { frame.request.job == hold.job }
+    and (every lock in locks.in_force {
+      any frame in stack.frames() { frame.request.job == lock.job }
     })
     // No job ever holds more than it declared.
     and (every j, job in declared.jobs {
       every r in 0..declared.resources.size {
-        held_by(locks.holds, JobId(j), r) <= job.need(ResourceId(r))
+        held_by(locks.in_force, JobId(j), r) <= job.need(ResourceId(r))
       }
     })
     // What the jobs beneath a frame hold leaves enough for its needs, and for those of any job
@@ -69,9 +69,9 @@ spec fn is_timing_kept(
     and (every j, next in next_releases { next <= now + declared.jobs[j].gap })
     // No run ever computes for longer than its work.
     and (every frame in stack.frames() { frame.ran <= declared.jobs[Int(frame.request.job)].work })
-    and has_run_limits(locks.holds, declared)
-    and every hold in locks.holds {
-      every frame in stack.frames() { frame.request.job != hold.job or hold.since <= frame.ran }
+    and has_run_limits(locks.in_force, declared)
+    and every lock in locks.in_force {
+      every frame in stack.frames() { frame.request.job != lock.job or lock.since <= frame.ran }
     }
 }
 

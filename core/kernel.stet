@@ -5,9 +5,8 @@ part invariants, responses
 import ./blocking { Blocking, extended, time_blocked, unmarked_blocker_ran }
 import ./declarations { Declarations, Job, JobId, ResourceId }
 import ./locks {
-  Hold, Locks, held_beneath, ceiling_is_the_policys, held_by, passes_when_unlocked,
-  passes_ceiling_test, has_run_limits, rest_of_need_is_free, run_limit_is_the_least, start_has_room,
-  taken,
+  Lock, Locks, ceiling_is_the_policys, has_run_limits, held_beneath, held_by, passes_ceiling_test,
+  passes_when_unlocked, rest_of_need_is_free, run_limit_is_the_least, start_has_room, taken,
 }
 import ./queue { Queue, Request, released_at }
 import ./stack { Frame, Stack }
@@ -59,7 +58,7 @@ pub type Kernel {
     is_permutation(@queue.waiting(), (old @queue).waiting())
   }
   claim every pub method except [frame, release] { @next_releases == old @next_releases }
-  claim every pub method except [frame, lock, unlock] { @locks.holds == old @locks.holds }
+  claim every pub method except [frame, lock, unlock] { @locks.in_force == old @locks.in_force }
   claim every pub method except [frame, advance] { @now == old @now and @timeline == old @timeline }
   claim every pub method except [frame, advance] {
     every i in 0..min(@stack.depth, old @stack.depth) {
@@ -215,7 +214,7 @@ pub fn Kernel.is_start_due(self) -> Bool {
     (@stack.top() is some(top) and top.request.deadline <= request.deadline)
       or any first in @queue.waiting() {
         first.deadline <= request.deadline
-          and not passes_ceiling_test(@locks.holds, @declared, first.job)
+          and not passes_ceiling_test(@locks.in_force, @declared, first.job)
       }
   }
 
@@ -304,12 +303,12 @@ pub fn Kernel.lock(edit self, resource: ResourceId, units: Size = 1) fails Refus
   claim succeeds == (old self).may_ask_for(resource, units)
   claim if succeeds {
     @free_units(resource) == (old self).free_units(resource) - units
-      and @locks.holds.last() is some(hold)
-      and hold.job == @running()
-      and hold.resource == resource
-      and hold.units == units
-      and hold.since == @stack.slots[@stack.depth - 1].ran
-      and @locks.holds == old @locks.holds + [hold]
+      and @locks.in_force.last() is some(lock)
+      and lock.job == @running()
+      and lock.resource == resource
+      and lock.units == units
+      and lock.since == @stack.slots[@stack.depth - 1].ran
+      and @locks.in_force == old @locks.in_force + [lock]
   }
 
   job = @acting_job()
@@ -325,12 +324,13 @@ pub fn Kernel.unlock(edit self) fails Refusal {
   claim never panics
   claim terminates
   claim succeeds
-    == (not (old self).is_start_due() and any hold in old @locks.holds { hold.job == @running() })
+    == (not (old self).is_start_due()
+      and any lock in old @locks.in_force { lock.job == @running() })
   claim if succeeds {
-    (old @locks.holds).last() is some(hold)
-      and hold.job == @running()
-      and @locks.holds + [hold] == old @locks.holds
-      and @free_units(hold.resource) == (old self).free_units(hold.resource) + hold.units
+    (old @locks.in_force).last() is some(lock)
+      and lock.job == @running()
+      and @locks.in_force + [lock] == old @locks.in_force
+      and @free_units(lock.resource) == (old self).free_units(lock.resource) + lock.units
   }
 
   if @locks.last_holder() != @acting_job() { fail :nothing_locked }
@@ -344,7 +344,7 @@ pub fn Kernel.finish(edit self) -> ignorable Run fails Refusal {
   claim succeeds
     == (not (old self).is_start_due()
       and (old self).running() is some(job)
-      and every hold in old @locks.holds { hold.job != job })
+      and every lock in old @locks.in_force { lock.job != job })
   claim if succeeds {
     result.job == (old self).running()
       and @stack.frames() == (old @stack).frames()[..old @stack.depth - 1]
@@ -406,7 +406,7 @@ pub fn Kernel.deepest_stack(self) -> Size {
 // The units of a resource that no job holds.
 pub fn Kernel.free_units(self, resource: ResourceId) -> Size {
   require 0 <= Int(resource) < @declared.resources.size
-  claim result == @declared.resources[Int(resource)].units - taken(@locks.holds, Int(resource))
+  claim result == @declared.resources[Int(resource)].units - taken(@locks.in_force, Int(resource))
 
   @locks.free(resource)
 }
@@ -423,7 +423,7 @@ spec fn Kernel.should_start(self, request: Request) -> Bool {
   })
     and (every frame in @stack.frames() { request.deadline < frame.request.deadline })
     and (every frame in @stack.frames() { not @declared.is_marked(frame.request.job) })
-    and passes_ceiling_test(@locks.holds, @declared, request.job)
+    and passes_ceiling_test(@locks.in_force, @declared, request.job)
 }
 
 // The running job has the right to go on, and these units would keep it within its declared need.
@@ -432,7 +432,8 @@ spec fn Kernel.may_ask_for(self, resource: ResourceId, units: Int) -> Bool {
   not @is_start_due()
     and 0 <= Int(resource) < @declared.resources.size
     and @running() is some(job)
-    and held_by(@locks.holds, job, Int(resource)) + units <= @declared.jobs[Int(job)].need(resource)
+    and held_by(@locks.in_force, job, Int(resource)) + units
+      <= @declared.jobs[Int(job)].need(resource)
 }
 
 // If a job is running, these ticks would keep it within its work.
@@ -442,9 +443,9 @@ spec fn Kernel.keeps_to_work(self, ticks: Int) -> Bool {
 
 // They'd also keep it within its hold, counting from each of its locks that took any units.
 spec fn Kernel.keeps_to_holds(self, ticks: Int) -> Bool {
-  every hold in @locks.holds {
-    if @stack.top() is some(top) and hold.job == top.request.job and hold.units > 0 {
-      top.ran + ticks - hold.since <= @declared.jobs[Int(hold.job)].hold(hold.resource)
+  every lock in @locks.in_force {
+    if @stack.top() is some(top) and lock.job == top.request.job and lock.units > 0 {
+      top.ran + ticks - lock.since <= @declared.jobs[Int(lock.job)].hold(lock.resource)
     }
   }
 }

@@ -110,23 +110,23 @@ spec fn blocked_since(kernel: Kernel, busy: Busy) -> Int {
   }
 }
 
-// Each hold that can block the window runs out within the window's blocking.
+// Each lock that can block the window runs out within the window's blocking.
 spec fn keeps_to_blocking(kernel: Kernel, busy: Busy) -> Bool {
   spec blocking = blocking_in(kernel.declared, busy.deadline - busy.start)
-  blocked_since(kernel, busy) <= blocking and every hold in kernel.locks.holds {
+  blocked_since(kernel, busy) <= blocking and every lock in kernel.locks.in_force {
     if busy.marked is none
         and 0 < busy.depth <= kernel.stack.depth
-        and hold.job == kernel.stack.slots[busy.depth - 1].request.job
-        and blocks(hold, kernel.declared, busy) {
-      hold.run_limit <= busy.ran + blocking
+        and lock.job == kernel.stack.slots[busy.depth - 1].request.job
+        and blocks(lock, kernel.declared, busy) {
+      lock.run_limit <= busy.ran + blocking
     }
   }
 }
 
-spec fn blocks(hold: Hold, declared: Declarations, busy: Busy) -> Bool {
-  hold.units > 0
-    and declared.jobs.get(Int(hold.job)) is some(holder)
-    and can_block(declared, holder, hold.resource, busy.deadline - busy.start)
+spec fn blocks(lock: Lock, declared: Declarations, busy: Busy) -> Bool {
+  lock.units > 0
+    and declared.jobs.get(Int(lock.job)) is some(holder)
+    and can_block(declared, holder, lock.resource, busy.deadline - busy.start)
 }
 
 spec fn work_due(request: Request, declared: Declarations, deadline: Int, ran: Int) -> Int {
@@ -198,7 +198,7 @@ pub proof fn starts_on_course(kernel: Kernel, deadline: Int) {
 
 // The first `count` jobs hold no more than they need, and the marked ones aren't beneath any other.
 proof fn beneath_is_within_needs(
-  holds: [Hold],
+  in_force: [Lock],
   declared: Declarations,
   deadline: Int,
   resource: ResourceId,
@@ -206,32 +206,32 @@ proof fn beneath_is_within_needs(
 ) {
   require 0 <= count <= declared.jobs.size
   require every j, job in declared.jobs {
-    held_by(holds, JobId(j), Int(resource)) <= job.need(resource)
+    held_by(in_force, JobId(j), Int(resource)) <= job.need(resource)
   }
 
-  require every hold in holds {
-    not declared.is_marked(hold.job) or declared.deadline_of(hold.job) <= deadline
+  require every lock in in_force {
+    not declared.is_marked(lock.job) or declared.deadline_of(lock.job) <= deadline
   }
 
-  claim held_by_first(holds, declared, deadline, resource, count)
+  claim held_by_first(in_force, declared, deadline, resource, count)
     <= needs_beyond(declared.jobs[..count], deadline, resource)
   decreases count
 
   if count > 0 {
-    beneath_is_within_needs(holds, declared, deadline, resource, count - 1)
+    beneath_is_within_needs(in_force, declared, deadline, resource, count - 1)
   }
 }
 
 spec fn held_by_first(
-  holds: [Hold],
+  in_force: [Lock],
   declared: Declarations,
   deadline: Int,
   resource: ResourceId,
   count: Int,
 ) -> Int {
-  holds.sum(hold => {
-    is_counted = 0 <= Int(hold.job) < count and deadline < declared.deadline_of(hold.job)
-    if is_counted and hold.resource == resource { hold.units } else { 0 }
+  in_force.sum(lock => {
+    is_counted = 0 <= Int(lock.job) < count and deadline < declared.deadline_of(lock.job)
+    if is_counted and lock.resource == resource { lock.units } else { 0 }
   })
 }
 
@@ -243,23 +243,29 @@ proof fn shortage_is_foreseen(kernel: Kernel, top: JobId, job: Job, resource: Re
     job.deadline <= kernel.declared.deadline_of(top)
   require 0 <= Int(resource) < kernel.declared.resources.size
   require job.need(resource)
-    > kernel.declared.resources[Int(resource)].units - taken(kernel.locks.holds, Int(resource))
+    > kernel.declared.resources[Int(resource)].units - taken(kernel.locks.in_force, Int(resource))
   claim can_hold_back(kernel.declared, kernel.declared.jobs[Int(top)], resource, job)
-  claim any hold in kernel.locks.holds {
-    hold.job == top and hold.resource == resource and hold.units > 0
+  claim any lock in kernel.locks.in_force {
+    lock.job == top and lock.resource == resource and lock.units > 0
   }
 
-  spec holds = kernel.locks.holds
+  spec in_force = kernel.locks.in_force
   spec declared = kernel.declared
 
   // What's held beneath the running job leaves room for the need, so that job holds the rest.
-  prove taken(holds, Int(resource))
-    == held_by(holds, top, Int(resource)) + held_beneath(holds, declared, top, Int(resource))
-  prove held_by(holds, top, Int(resource)) > 0  // This shows that it's in a hold.
-  beneath_is_within_needs(holds, declared, declared.deadline_of(top), resource, declared.jobs.size)
+  prove taken(in_force, Int(resource))
+    == held_by(in_force, top, Int(resource)) + held_beneath(in_force, declared, top, Int(resource))
+  prove held_by(in_force, top, Int(resource)) > 0  // This shows that it has such a lock.
+  beneath_is_within_needs(
+    in_force,
+    declared,
+    declared.deadline_of(top),
+    resource,
+    declared.jobs.size,
+  )
 }
 
-// While an urgent run waits, an unmarked job that isn't urgent only goes on in a hold that blocks
+// While an urgent run waits, an unmarked job that isn't urgent only goes on with a lock that blocks
 // the window, and never after a marked job has blocked it.
 proof fn only_a_blocker_runs(kernel: Kernel, busy: Busy) {
   require is_on_course(kernel, busy)
@@ -270,8 +276,8 @@ proof fn only_a_blocker_runs(kernel: Kernel, busy: Busy) {
   claim if is_blocking {
     busy.marked is none
       and kernel.running() is some(top)
-      and (any hold in kernel.locks.holds {
-        hold.job == top and blocks(hold, kernel.declared, busy)
+      and (any lock in kernel.locks.in_force {
+        lock.job == top and blocks(lock, kernel.declared, busy)
       })
       and kernel.locks.run_limit(top)
         <= busy.ran + blocking_in(kernel.declared, busy.deadline - busy.start)
@@ -283,7 +289,7 @@ proof fn only_a_blocker_runs(kernel: Kernel, busy: Busy) {
     prove declared.deadline_of(top) > length
     prove any first in kernel.queue.waiting() {
       declared.deadline_of(first.job) <= length
-        and not passes_ceiling_test(kernel.locks.holds, declared, first.job)
+        and not passes_ceiling_test(kernel.locks.in_force, declared, first.job)
     }
 
     if busy.marked is some(marked) { passes_when_unlocked(kernel.locks, declared, marked) }
@@ -291,16 +297,16 @@ proof fn only_a_blocker_runs(kernel: Kernel, busy: Busy) {
     prove every job in declared.jobs {
       every r, need in job.needs {
         if job.deadline <= length
-            and need > declared.resources[r].units - taken(kernel.locks.holds, r) {
-          any hold in kernel.locks.holds { hold.job == top and blocks(hold, declared, busy) }
+            and need > declared.resources[r].units - taken(kernel.locks.in_force, r) {
+          any lock in kernel.locks.in_force { lock.job == top and blocks(lock, declared, busy) }
         }
       }
     } by {
       shortage_is_foreseen(kernel, top, job, ResourceId(r))
     }
 
-    prove every hold in kernel.locks.holds {
-      hold.job != top or kernel.locks.run_limit(top) <= hold.run_limit
+    prove every lock in kernel.locks.in_force {
+      lock.job != top or kernel.locks.run_limit(top) <= lock.run_limit
     }
   }
 }
