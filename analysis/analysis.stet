@@ -106,13 +106,14 @@ fn figures(declared: Declarations, job: Job, window: Window) -> JobAnalysis {
   claim names_its_blocker(result, declared)
 
   var blocker: Blocker? = none, marked_blocker: MarkedBlocker? = none
-  if window.blocker is some(section) {
-    job_name = declared.jobs[Int(section.job)].name
-    if section.resource is some(resource) {
-      resource_name = declared.resources[Int(resource)].name
-      blocker = Blocker { job: section.job, job_name, resource, resource_name }
-    } else {
-      marked_blocker = MarkedBlocker { job: section.job, job_name }
+  if window.blockage is some(blockage) {
+    job_name = declared.jobs[Int(blockage.job)].name
+    match blockage.cause {
+      :hold(resource) => {
+        resource_name = declared.resources[Int(resource)].name
+        blocker = Blocker { job: blockage.job, job_name, resource, resource_name }
+      }
+      :marked_work => marked_blocker = MarkedBlocker { job: blockage.job, job_name }
     }
   }
 

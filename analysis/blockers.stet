@@ -4,22 +4,24 @@ import ../core/declarations { Declarations, Job, JobId, ResourceId }
 import ../core/ticks { Ticks }
 import ./definitions { blocking_in, blocks_by_mark, can_block, can_hold_back, needs_beyond }
 
-// A job's hold of a resource. It can block the windows from `from`, which is the shortest deadline
-// that it can hold back, up to just short of `until`, which is the job's own. A section with no
-// resource is the whole of a marked job's run.
-pub data Section { job: JobId, resource: ResourceId?, ticks: Ticks, from: Ticks, until: Ticks }
+// What a job can make others wait for: its hold of a resource, or its whole work if it's marked.
+pub type Cause = hold(ResourceId) | marked_work
 
-// The sections that can block any window, in the order of their jobs and then their resources. A
-// job's whole run comes before its holds.
-pub fn blocking_sections(declared: Declarations) -> List<Section> {
-  claim are_the_sections(result, declared)
+// One way in which a job can block others. It can block the windows from `from`, which is the
+// shortest deadline that it can hold back, up to just short of `until`, which is the job's own.
+pub data Blockage { job: JobId, cause: Cause, ticks: Ticks, from: Ticks, until: Ticks }
 
-  var sections = List<Section>()
+// Everything that can block any window, in the order of the jobs and then of the resources. A
+// marked job's work comes before its holds.
+pub fn list_blockages(declared: Declarations) -> List<Blockage> {
+  claim are_the_blockages(result, declared)
+
+  var blockages = List<Blockage>()
   for j, holder in declared.jobs {
     if holder.never_preempted and holder.work > 0 {
-      sections.push(Section {
+      blockages.push(Blockage {
         job: JobId(j),
-        resource: none,
+        cause: :marked_work,
         ticks: holder.work,
         from: 0,
         until: holder.deadline,
@@ -27,28 +29,36 @@ pub fn blocking_sections(declared: Declarations) -> List<Section> {
     }
 
     for r in 0..declared.resources.size {
-      invariant every section in sections { is_as_declared(section, declared) }
-      invariant every done in 0..j + 1 { is_mark_covered(sections, declared.jobs[done]) }
+      invariant every blockage in blockages { blocks_its_range(blockage, declared) }
+      invariant every done in 0..j + 1 { is_marked_work_listed(blockages, declared.jobs[done]) }
 
-      // The earlier jobs' holds are covered, and so are this one's so far.
+      // The earlier jobs' holds are listed, and so are this one's so far.
       invariant every done in 0..j {
         every other in 0..declared.resources.size {
-          is_covered(sections, declared, declared.jobs[done], ResourceId(other))
+          is_hold_listed(blockages, declared, declared.jobs[done], ResourceId(other))
         }
       }
 
-      invariant every done in 0..r { is_covered(sections, declared, holder, ResourceId(done)) }
+      invariant every done in 0..r {
+        is_hold_listed(blockages, declared, holder, ResourceId(done))
+      }
 
       resource = ResourceId(r)
       ticks = holder.hold(resource)
       from = shortest_held_back(declared, holder, resource)
       if ticks > 0 and from < holder.deadline {
-        sections.push(Section { job: JobId(j), resource, ticks, from, until: holder.deadline })
+        blockages.push(Blockage {
+          job: JobId(j),
+          cause: :hold(resource),
+          ticks,
+          from,
+          until: holder.deadline,
+        })
       }
     }
   }
 
-  sections
+  blockages
 }
 
 // The shortest deadline that this job's hold can hold back, or its own if there's none shorter.
@@ -88,14 +98,14 @@ fn shortest_held_back(declared: Declarations, holder: Job, resource: ResourceId)
   shortest
 }
 
-// The longest of the sections that can block a window of this length, and the first of any ties.
-pub fn longest_section(sections: [Section], length: Int) -> Section? {
-  claim is_longest(result, sections, length)
+// The longest of the blockages that can block a window of this length, and the first of any ties.
+pub fn longest_blockage(blockages: [Blockage], length: Int) -> Blockage? {
+  claim is_longest(result, blockages, length)
 
-  var longest: Section? = none
-  for section in sections {
-    if section.from <= length < section.until and section.ticks > (longest?.ticks else 0) {
-      longest = section
+  var longest: Blockage? = none
+  for blockage in blockages {
+    if blockage.from <= length < blockage.until and blockage.ticks > (longest?.ticks else 0) {
+      longest = blockage
     }
   }
 
@@ -104,85 +114,84 @@ pub fn longest_section(sections: [Section], length: Int) -> Section? {
 
 // The claims above are written in terms of these definitions, which are never compiled.
 
-spec fn is_longest(longest: Section?, sections: [Section], length: Int) -> Bool {
-  (if longest is some(found) { sections.has(found) and found.from <= length < found.until })
-    and every section in sections {
-      if section.from <= length < section.until { section.ticks <= (longest?.ticks else 0) }
+spec fn is_longest(longest: Blockage?, blockages: [Blockage], length: Int) -> Bool {
+  (if longest is some(found) { blockages.has(found) and found.from <= length < found.until })
+    and every blockage in blockages {
+      if blockage.from <= length < blockage.until { blockage.ticks <= (longest?.ticks else 0) }
     }
 }
 
-pub spec fn are_the_sections(sections: [Section], declared: Declarations) -> Bool {
-  (every section in sections { is_as_declared(section, declared) })
-    and (every job in declared.jobs { is_mark_covered(sections, job) })
+pub spec fn are_the_blockages(blockages: [Blockage], declared: Declarations) -> Bool {
+  (every blockage in blockages { blocks_its_range(blockage, declared) })
+    and (every job in declared.jobs { is_marked_work_listed(blockages, job) })
     and every holder in declared.jobs {
       every r in 0..declared.resources.size {
-        is_covered(sections, declared, holder, ResourceId(r))
+        is_hold_listed(blockages, declared, holder, ResourceId(r))
       }
     }
 }
 
-spec fn is_as_declared(section: Section, declared: Declarations) -> Bool {
+// It can block every window in its range.
+spec fn blocks_its_range(blockage: Blockage, declared: Declarations) -> Bool {
   every length: Int {
-    if section.from <= length < section.until { is_able_to_block(section, declared, length) }
+    if blockage.from <= length < blockage.until { is_able_to_block(blockage, declared, length) }
   }
 }
 
-spec fn is_able_to_block(section: Section, declared: Declarations, length: Int) -> Bool {
-  declared.jobs.get(Int(section.job)) is some(holder)
-    and if section.resource is some(resource) {
-      0 <= Int(resource) < declared.resources.size
-        and 0 < section.ticks == holder.hold(resource)
-        and can_block(declared, holder, resource, length)
-    } else {
-      0 < section.ticks == holder.work and blocks_by_mark(holder, length)
-    }
+spec fn is_able_to_block(blockage: Blockage, declared: Declarations, length: Int) -> Bool {
+  declared.jobs.get(Int(blockage.job)) is some(holder) and match blockage.cause {
+    :hold(resource) => 0 <= Int(resource) < declared.resources.size
+      and 0 < blockage.ticks == holder.hold(resource)
+      and can_block(declared, holder, resource, length)
+    :marked_work => 0 < blockage.ticks == holder.work and blocks_by_mark(holder, length)
+  }
 }
 
-// Wherever this hold can block, a section that's as long can too.
-spec fn is_covered(
-  sections: [Section],
+// Wherever this hold can block, a blockage that's as long can too.
+spec fn is_hold_listed(
+  blockages: [Blockage],
   declared: Declarations,
   holder: Job,
   resource: ResourceId,
 ) -> Bool {
   every length: Int {
     if holder.hold(resource) > 0 and can_block(declared, holder, resource, length) {
-      any section in sections {
-        section.from <= length < section.until and section.ticks == holder.hold(resource)
+      any blockage in blockages {
+        blockage.from <= length < blockage.until and blockage.ticks == holder.hold(resource)
       }
     }
   }
 }
 
-// The same goes for a marked job's whole run.
-spec fn is_mark_covered(sections: [Section], job: Job) -> Bool {
+// The same goes for a marked job's work.
+spec fn is_marked_work_listed(blockages: [Blockage], job: Job) -> Bool {
   if job.never_preempted and job.work > 0 {
-    any section in sections {
-      section.from == 0 and section.until == job.deadline and section.ticks == job.work
+    any blockage in blockages {
+      blockage.from == 0 and blockage.until == job.deadline and blockage.ticks == job.work
     }
   }
 }
 
-// The blocking is the longest that there is, and names a section that can cause it, unless it's 0.
-pub spec fn is_blocker(blocker: Section?, declared: Declarations, length: Int) -> Bool {
-  (blocker?.ticks else 0) == blocking_in(declared, length)
-    and if blocker is some(section) { is_able_to_block(section, declared, length) }
+// The blocking is the longest that there is, and names what can cause it, unless it's 0.
+pub spec fn is_blockage_of(blockage: Blockage?, declared: Declarations, length: Int) -> Bool {
+  (blockage?.ticks else 0) == blocking_in(declared, length)
+    and if blockage is some(named) { is_able_to_block(named, declared, length) }
 }
 
-// The longest section at one length is the blocker of every window from there to the next deadline.
-// This can't call `longest_section`, since a proof's list may be too long for ordinary code.
+// The longest blockage at one length is that of every window from there to the next deadline.
+// This can't call `longest_blockage`, since a proof's list may be too long for ordinary code.
 pub proof fn blocks_whole_range(
-  longest: Section?,
-  sections: [Section],
+  longest: Blockage?,
+  blockages: [Blockage],
   declared: Declarations,
   from: Int,
   length: Int,
 ) {
-  require are_the_sections(sections, declared),
-    is_longest(longest, sections, from),
+  require are_the_blockages(blockages, declared),
+    is_longest(longest, blockages, from),
     0 <= from <= length
   require every job in declared.jobs { not from < job.deadline <= length }
-  claim is_blocker(longest, declared, length)
+  claim is_blockage_of(longest, declared, length)
 
   prove every holder in declared.jobs {
     every resource: ResourceId {

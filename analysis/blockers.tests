@@ -1,7 +1,7 @@
 import ../core/declarations { HoldLimit, Need, Timing }
 
 // Each job is a deadline, a need of the one pool, and a hold of it.
-fn sharing(units: Size, jobs: [(Int, Int, Int)]) -> List<Section> {
+fn sharing(units: Size, jobs: [(Int, Int, Int)]) -> List<Blockage> {
   var declared = Declarations.new()
   resource = declared.add_resource("pool", units)
   for (deadline, need, ticks) in jobs {
@@ -9,16 +9,16 @@ fn sharing(units: Size, jobs: [(Int, Int, Int)]) -> List<Section> {
     _ = declared.add_job("job", deadline, 0, [Need { resource, units: need }], timing)
   }
 
-  blocking_sections(declared)
+  list_blockages(declared)
 }
 
-fn blockers(sections: [Section], lengths: [Int]) -> List<Int?> {
-  lengths.map(length => longest_section(sections, length).map(section => Int(section.job)))
+fn blockers(blockages: [Blockage], lengths: [Int]) -> List<Int?> {
+  lengths.map(length => longest_blockage(blockages, length).map(blockage => Int(blockage.job)))
 }
 
 test "a hold blocks the windows between the deadline that it holds back and its own" {
-  sections = sharing(1, [(10, 1, 2), (50, 1, 9), (100, 1, 3)])
-  expect blockers(sections, [9, 10, 49, 50, 99, 100]) == [none, 1, 1, 2, 2, none]
+  blockages = sharing(1, [(10, 1, 2), (50, 1, 9), (100, 1, 3)])
+  expect blockers(blockages, [9, 10, 49, 50, 99, 100]) == [none, 1, 1, 2, 2, none]
 }
 
 test "a pool only blocks if it's too small for both needs and those of longer deadlines" {

@@ -3,13 +3,13 @@
 
 import ../core/declarations { Declarations, Job }
 import ../core/ticks { Ticks, max_ticks }
-import ./blockers { Section, blocking_sections, blocks_whole_range, is_blocker, longest_section }
+import ./blockers { Blockage, list_blockages, blocks_whole_range, is_blockage_of, longest_blockage }
 import ./definitions { demand_in, demand_of, spare_in }
 
 // The limit on the demand is far more than the most jobs could reach. It lets `spare` fit.
-pub data Window { length: Int, demand: i128, blocker: Section? } where 0 <= demand <= 1 << 120
+pub data Window { length: Int, demand: i128, blockage: Blockage? } where 0 <= demand <= 1 << 120
 
-pub fn Window.blocking(self) -> Ticks { @blocker?.ticks else 0 }
+pub fn Window.blocking(self) -> Ticks { @blockage?.ticks else 0 }
 
 pub fn Window.spare(self) -> i128 { @length - @demand - @blocking() }
 
@@ -36,7 +36,7 @@ pub fn tightest_windows(declared: Declarations, tries: Int) -> List<Window> fail
 
   var tries_left = tries
   period = busy_period(declared.jobs, edit tries_left)
-  sections = blocking_sections(declared)
+  blockages = list_blockages(declared)
 
   var windows = List<Window>(), from: Ticks = 0
   loop {
@@ -53,15 +53,15 @@ pub fn tightest_windows(declared: Declarations, tries: Int) -> List<Window> fail
     // tighter.
     next = next_deadline(declared.jobs, from)
     last = min(from + period, next else Int.max_value()) - 1
-    blocker = longest_section(sections, from)
-    window = tightest_between(declared.jobs, from, last, blocker, edit tries_left)
-    proof blocks_whole_range(blocker, sections, declared, from, window.length)
+    blockage = longest_blockage(blockages, from)
+    window = tightest_between(declared.jobs, from, last, blockage, edit tries_left)
+    proof blocks_whole_range(blockage, blockages, declared, from, window.length)
     prove every length: Int {
       if from <= length and (next is none or length < (next else 0)) {
         is_as_tight(window, length, spare_in(declared, length))
       }
     } by {
-      blocks_whole_range(blocker, sections, declared, from, length)
+      blocks_whole_range(blockage, blockages, declared, from, length)
       one_period_is_enough(declared.jobs, window, from, last, period, length)
     }
 
@@ -114,26 +114,26 @@ fn tightest_between(
   jobs: [Job],
   from: Ticks,
   last: Int,
-  blocker: Section?,
+  blockage: Blockage?,
   edit tries_left: Int,
 ) -> Window fails TooHard {
   proved require fit_their_gaps(jobs), from <= last
   claim if succeeds {
     from <= result.length <= last
       and result.demand == demand_in(jobs, result.length)
-      and result.blocker == blocker
+      and result.blockage == blockage
       and is_tightest_of(result, jobs, from, last)
   }
 
-  var tightest = shrunk(jobs, from, from, blocker), length = last, stride = 0
+  var tightest = shrunk(jobs, from, from, blockage), length = last, stride = 0
   while length > from {
     decreases length - from
-    invariant from <= tightest.length <= last and length <= last and tightest.blocker == blocker
+    invariant from <= tightest.length <= last and length <= last and tightest.blockage == blockage
     invariant is_tightest_of(tightest, jobs, from, from)
       and is_tightest_of(tightest, jobs, length + 1, last)
 
     spend_try(edit tries_left)
-    window = shrunk(jobs, from, length, blocker)
+    window = shrunk(jobs, from, length, blockage)
     if window.is_tighter_than(tightest) {
       tightest = window
       if stride == 0 { stride = window.length - from }
@@ -141,7 +141,7 @@ fn tightest_between(
 
     stride /= 2
     if 0 < stride < tightest.length - from {
-      ahead = shrunk(jobs, from, tightest.length - stride, blocker)
+      ahead = shrunk(jobs, from, tightest.length - stride, blockage)
       if ahead.is_tighter_than(tightest) { tightest = ahead }
     }
 
@@ -162,9 +162,9 @@ fn tightest_between(
 }
 
 // The shortest window, of at least `from`, that has the same demand as one of this length.
-fn shrunk(jobs: [Job], from: Ticks, length: Int, blocker: Section?) -> Window {
+fn shrunk(jobs: [Job], from: Ticks, length: Int, blockage: Blockage?) -> Window {
   proved require fit_their_gaps(jobs), from <= length
-  claim from <= result.length <= length and result.blocker == blocker
+  claim from <= result.length <= length and result.blockage == blockage
   claim result.demand == demand_in(jobs, length) and result.demand == demand_in(jobs, result.length)
 
   var last_due: Int = from, demand: i128 = 0
@@ -183,7 +183,7 @@ fn shrunk(jobs: [Job], from: Ticks, length: Int, blocker: Section?) -> Window {
     }
   }
 
-  Window { length: last_due, demand, blocker }
+  Window { length: last_due, demand, blockage }
 }
 
 fn spend_try(edit tries_left: Int) fails TooHard {
@@ -200,7 +200,7 @@ pub spec fn fit_their_gaps(jobs: [Job]) -> Bool {
 
 pub spec fn is_exact(window: Window, declared: Declarations) -> Bool {
   window.demand == demand_in(declared.jobs, window.length)
-    and is_blocker(window.blocker, declared, window.length)
+    and is_blockage_of(window.blockage, declared, window.length)
 }
 
 // A window of this length and spare isn't tighter.

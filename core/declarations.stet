@@ -50,7 +50,7 @@ pub type Declarations {
   // The most bytes that the shared stack can ever need.
   pub readonly stack_bound: Size = 0,
 }
-  claim every job in @jobs { is_covered(job, @resources) }
+  claim every job in @jobs { is_guarded_by_ceilings(job, @resources) }
   claim every job in @jobs { job.has_timing() or is_timed_as(job, none) }
   claim every r, resource in @resources { is_called_for(resource.ceilings, r, @jobs) }
   claim identical(@bound.jobs, @jobs) and @stack_bound == @bound.bytes
@@ -260,7 +260,7 @@ spec fn is_timed_as(job: Job, timing: Timing?) -> Bool {
 
 // Each of the job's needs can be met, and when one can't be met yet, the job fails the ceiling
 // test.
-spec fn is_covered(job: Job, resources: [Resource]) -> Bool {
+spec fn is_guarded_by_ceilings(job: Job, resources: [Resource]) -> Bool {
   job.needs.size <= resources.size and every i, need in job.needs {
     need <= resources[i].units and every free: Size {
       if free < need { resources[i].ceilings.at(free) <= job.deadline }

@@ -34,7 +34,7 @@ spec fn is_queue_sound(
 spec fn is_stack_sound(stack: Stack, declared: Declarations, now: Int) -> Bool {
   stack.bytes.size == declared.stack_bound
     and stack.slots.size == declared.jobs.size
-    and (every frame in stack.frames() { is_as_declared(frame, declared, now) })
+    and (every frame in stack.frames() { is_frame_sound(frame, declared, now) })
     and is_nested(stack.frames(), declared)
     // Nothing is ever on top of a marked job.
     and (every frame in stack.unmarked_frames() { not declared.is_marked(frame.request.job) })
@@ -79,7 +79,7 @@ spec fn was_released(request: Request, declared: Declarations, now: Int) -> Bool
   0 <= Int(request.job) < declared.jobs.size and 0 <= released_at(request, declared) <= now
 }
 
-spec fn is_as_declared(frame: Frame, declared: Declarations, now: Int) -> Bool {
+spec fn is_frame_sound(frame: Frame, declared: Declarations, now: Int) -> Bool {
   was_released(frame.request, declared, now)
     and frame.ran <= now
     and frame.end - frame.base == declared.jobs[Int(frame.request.job)].frame_size
