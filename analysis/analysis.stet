@@ -46,9 +46,9 @@ MissingTiming is Shown {
 // The load and the blocking take time that grows with the square of the number of jobs.
 const max_jobs = 1000
 
-// Trying a window takes a step for each job, but no fewer than this. So a small set that's too hard
-// is given up on sooner.
-const min_steps_per_window = 100
+// A try looks at one window or two, and is charged a step for each job, but no fewer than this. So
+// a small set that's too hard is given up on sooner.
+const min_steps_per_try = 100
 
 // README.md shows that this is enough for any 100 jobs in the range that it promises.
 const default_max_steps = 2_100_000_000
@@ -79,7 +79,7 @@ pub fn Analysis.of(declared: Declarations, max_steps: Int = default_max_steps) -
   if declared.jobs.size > max_jobs { return Analysis { verdict: :undecided } }
   if is_overloaded(declared.jobs) { return Analysis { verdict: :overloaded } }
 
-  tries = max_steps / max(declared.jobs.size, min_steps_per_window)
+  tries = max_steps / max(declared.jobs.size, min_steps_per_try)
   windows = tightest_windows(declared, tries) catch _ { return Analysis { verdict: :undecided } }
   jobs = declared.jobs.map(job => figures(declared, job, tightest_for(job, windows)))
   Analysis { verdict: if jobs.all(job => job.spare >= 0) { :safe } else { :may_be_late }, jobs }

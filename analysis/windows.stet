@@ -5,6 +5,7 @@ import ../core/declarations { Declarations, Job }
 import ../core/ticks { Ticks, max_ticks }
 import ./blockers { Blockage, list_blockages, blocks_whole_range, is_blockage_of, longest_blockage }
 import ./definitions { demand_in, demand_of, spare_in }
+import ./look_ahead { LookAhead }
 
 // The limit on the demand is far more than the most jobs could reach. It lets `spare` fit.
 pub data Window { length: Int, demand: i128, blockage: Blockage? } where 0 <= demand <= 1 << 120
@@ -106,10 +107,8 @@ fn busy_period(jobs: [Job], edit tries_left: Int) -> Ticks fails TooHard {
 // This is the quick processor-demand analysis of Zhang and Burns. It works down from the longest
 // window, and passes at least one release's deadline with each try.
 //
-// It skips nothing while each window is tighter than the last, as when fast jobs lead down to a
-// slow one's deadline. So on finding a tighter window, it also looks ahead for the bottom of that
-// slope, once in each try and by a stride that halves. That can only let it skip more, and spends
-// no tries, so it never makes the search give up on a set.
+// Each try may also look at one length that the look-ahead suggests. That spends no tries, so it
+// never makes the search give up on a set.
 fn tightest_between(
   jobs: [Job],
   from: Ticks,
@@ -125,7 +124,8 @@ fn tightest_between(
       and is_tightest_of(result, jobs, from, last)
   }
 
-  var tightest = shrunk(jobs, from, from, blockage), length = last, stride = 0
+  var tightest = shortest_with_same_demand(jobs, from, from, blockage)
+  var length = last, look_ahead = LookAhead.idle
   while length > from {
     decreases length - from
     invariant from <= tightest.length <= last and length <= last and tightest.blockage == blockage
@@ -133,15 +133,14 @@ fn tightest_between(
       and is_tightest_of(tightest, jobs, length + 1, last)
 
     spend_try(edit tries_left)
-    window = shrunk(jobs, from, length, blockage)
+    window = shortest_with_same_demand(jobs, from, length, blockage)
     if window.is_tighter_than(tightest) {
       tightest = window
-      if stride == 0 { stride = window.length - from }
+      look_ahead.start(from, tightest.length)
     }
 
-    stride /= 2
-    if 0 < stride < tightest.length - from {
-      ahead = shrunk(jobs, from, tightest.length - stride, blockage)
+    if look_ahead.next_length(from, tightest.length) is some(suggested) {
+      ahead = shortest_with_same_demand(jobs, from, suggested, blockage)
       if ahead.is_tighter_than(tightest) { tightest = ahead }
     }
 
@@ -162,7 +161,7 @@ fn tightest_between(
 }
 
 // The shortest window, of at least `from`, that has the same demand as one of this length.
-fn shrunk(jobs: [Job], from: Ticks, length: Int, blockage: Blockage?) -> Window {
+fn shortest_with_same_demand(jobs: [Job], from: Ticks, length: Int, blockage: Blockage?) -> Window {
   proved require fit_their_gaps(jobs), from <= length
   claim from <= result.length <= length and result.blockage == blockage
   claim result.demand == demand_in(jobs, length) and result.demand == demand_in(jobs, result.length)
