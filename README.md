@@ -126,7 +126,7 @@ The check is undecided in three cases.
 - The busy period is longer than `max_ticks`. That's the time that it takes to catch up, if all jobs are released at once and then as often as they may be.
 - It would take more than `max_steps`, which is 2.1 billion unless you pass another number to `Analysis.of`. Each try takes a step for each job, and at least 100, and looks at one window or two. **The limit that remains is a load at or very near 1,** with gaps that seldom line up. The more jobs there are, the sooner it comes: 1,000 jobs can be undecided at 99.99%, and two at 100%. Giving up takes about 10 s for 100 jobs or more, and less for fewer, in an optimized build.
 
-The default is enough for 100 jobs with gaps and deadlines from 1,000 to 1,000,000 and a load of up to 99%. Their busy period is under 10^8 ticks, so it has under 10 million releases, and the windows have as many deadlines. Each try passes at least one of those, and 21 million tries are allowed. In practice it takes far fewer: the slowest of 300 such sets in bench/checks.stet takes about 1 ms.
+The default is enough for 100 jobs with gaps and deadlines from 1,000 to 1,000,000 and a load of up to 99%. Their busy period is under 10^8 ticks, so it has under 10 million releases, and the windows have as many deadlines. Each try passes at least one of those, and 21 million tries are allowed. In practice it takes far fewer: the slowest of 300 such sets in test_programs/large_checks.stet takes about 1 ms.
 
 Fast jobs can be mixed with slow ones, such as a sampler with hourly work. With gaps from 10 to 10^12, deadlines from a tenth of the gap to all of it and a load of up to 90%, drawn sets of 100 jobs take a few milliseconds, and those of 1,000 about 0.1 s. That's measured, and not proved.
 
@@ -195,7 +195,7 @@ These hold for any declarations, and any sequence of calls on a `Kernel`, as lon
 The proofs stop at `Kernel`, `Declarations` and `Analysis.of`. They say nothing about `Simulation`, its `Report` or any printed text, or that a release will ever start or finish, which is up to the caller and the jobs that run before it.
 
 ## What's only tested
-- **A program that uses the package can be released.** Its release proves some of the package's claims again, so test/callers.sh adds the package to a new project. There it releases and runs each example on this page, and the programs in callers/, one of which uses every public function.
+- **A program that uses the package can be released.** Its release proves some of the package's claims again, so test/callers.sh adds the package to a new project. There it releases and runs each example on this page, and the programs in test_programs/callers/, one of which uses every public function.
 - **A start takes constant time.** test/constant_time.sh counts the instructions that `dispatch` runs on each of its paths, in an unoptimized build. They have to be the same whether there are 2, 30 or 1,000 each of nested jobs, waiting releases, resources, locks and bytes in a frame, or of finished marked jobs that blocked a release which still waits. The script needs valgrind, and is skipped without it. The compiler also checks that `dispatch` leaves the queue's upkeep to the next release or finish.
 - **Keeping to work and holds takes constant time.** The same script counts a lock, each timing path of `advance` and an unlock, with 2, 30 or 1,000 each of nested jobs and locks.
 - **The check decides what it promises to, within seconds.** test/large_checks.sh runs 301 sets of 100 jobs at a load of about 99%, 4,206 of 3 to 1,000 jobs that mix fast and slow ones, two of 1,000 jobs with 100 resources, and three that it has to give up on.

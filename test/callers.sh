@@ -39,6 +39,6 @@ for example in $(seq "$(grep -c '^```stet$' "$package/README.md")"); do
   readme_block text "$example" | diff - "$work/printed"
 done
 
-for caller in "$package"/callers/*.stet; do
+for caller in "$package"/test_programs/callers/*.stet; do
   sed 's|^import onestack|import local/onestack|' "$caller" | release_and_run "${caller##*/}"
 done

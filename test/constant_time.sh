@@ -12,7 +12,7 @@ fi
 work=$(mktemp -d)
 trap 'rm -rf "$work"' EXIT
 
-# These take a program in bench/, and the function whose instructions are counted.
+# These take a program in test_programs/, and the function whose instructions are counted.
 instructions() {
   valgrind --quiet --tool=callgrind --toggle-collect="*$2*" \
     --callgrind-out-file="$work/counts" "$work/$1" "$3" || exit 1
@@ -21,7 +21,7 @@ instructions() {
 
 expect_constant() {
   # An optimized build would inline the function.
-  stet build "bench/$1.stet" --dev -o "$work/$1"
+  stet build "test_programs/$1.stet" --dev -o "$work/$1"
 
   small=$(instructions "$1" "$2" 2)
   if ! [ "$small" -gt 0 ]; then
@@ -38,5 +38,5 @@ expect_constant() {
   done
 }
 
-expect_constant starts counted_dispatch
-expect_constant holds counted_calls
+expect_constant counted_starts counted_dispatch
+expect_constant counted_holds counted_calls

@@ -2,7 +2,9 @@
 
 import onestack { Analysis, Blocker, JobAnalysis, JobId, Kernel, MarkedBlocker, ResourceId, Timing }
 import random
-import ./policy { Model, ModelJob, declarations_for, hold_of, random_timing, with_random_marks }
+import ./helpers/policy_model {
+  Model, ModelJob, declarations_for, hold_of, random_timing, with_random_marks,
+}
 
 // Every gap divides this.
 const hyperperiod = 120

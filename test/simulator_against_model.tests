@@ -3,7 +3,7 @@
 
 import onestack { Action, Arrival, Fault, JobId, JobReport, Report, ResourceId, Run, Simulation }
 import random
-import ./policy {
+import ./helpers/policy_model {
   Instance, Model, ModelJob, declarations_for, random_model, random_timed_model, with_random_marks,
 }
 

@@ -2,7 +2,7 @@
 
 import onestack { JobId, Kernel, Refusal, ResourceId }
 import random
-import ./policy {
+import ./helpers/policy_model {
   Instance, Model, declarations_for, random_model, random_timed_model, with_random_marks,
 }
 

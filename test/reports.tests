@@ -5,7 +5,7 @@ import onestack {
   max_ticks,
 }
 import random
-import ./policy { declarations_for, random_timed_model, with_random_marks }
+import ./helpers/policy_model { declarations_for, random_timed_model, with_random_marks }
 
 const a = JobId(0)
 const b = JobId(1)
