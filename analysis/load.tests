@@ -1,14 +1,9 @@
-import ../core/declarations { Declarations, Timing }
 import ../core/ticks { max_ticks }
+import ../test/helpers/fixtures { independent_jobs }
 
 // Each share is a work and a gap.
 fn exceeds_one(shares: [(Int, Int)]) -> Bool {
-  var declared = Declarations.new()
-  for (work, gap) in shares {
-    _ = declared.add_job("job", 1, 0, timing: Timing { gap, work })
-  }
-
-  is_overloaded(declared.jobs)
+  is_overloaded(independent_jobs(shares.map(((work, gap)) => (1, gap, work))).jobs)
 }
 
 test "a load of exactly 1 isn't an overload, and anything more is" {

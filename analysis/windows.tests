@@ -1,13 +1,8 @@
-import ../core/declarations { Timing }
+import ../test/helpers/fixtures { independent_jobs }
 
 // Each job is a deadline, a gap and a work. Each result is a window's length and its spare.
 fn tightest(jobs: [(Int, Int, Int)], tries: Int = 1000) -> List<(Int, i128)> {
-  var declared = Declarations.new()
-  for (deadline, gap, work) in jobs {
-    _ = declared.add_job("job", deadline, 0, timing: Timing { gap, work })
-  }
-
-  tightest_windows(declared, tries).map(window => (window.length, window.spare()))
+  tightest_windows(independent_jobs(jobs), tries).map(window => (window.length, window.spare()))
 }
 
 test "each range has its tightest window, which needn't be at its start" {

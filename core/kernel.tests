@@ -1,3 +1,4 @@
+import ../test/helpers/fixtures { log, motor, motor_and_log }
 import ./declarations { HoldLimit, Need, Timing }
 
 const slow = JobId(0)
@@ -261,20 +262,8 @@ test "thousands of jobs can nest, each with a share of a huge pool" {
   }
 }
 
-const motor = JobId(0)
-const log = JobId(1)
-
-fn motor_and_log() -> Kernel {
-  var declared = Declarations.new()
-  needs = [Need { resource: declared.add_resource("bus") }]
-  _ = declared.add_job("motor", 10, 8, needs, Timing { gap: 10, work: 2 })
-  holds: List<HoldLimit> = [HoldLimit { resource: bus, ticks: 5 }]
-  _ = declared.add_job("log", 100, 8, needs, Timing { gap: 1000, work: 14, holds })
-  Kernel.new(declared)
-}
-
 test "a release has to come a gap after the last one that was accepted" {
-  var kernel = motor_and_log()
+  var kernel = Kernel.new(motor_and_log())
   kernel.advance(14)
   kernel.start(motor)
   expect kernel.release(motor) fails :too_soon
@@ -301,7 +290,7 @@ test "the longest gap can be counted from the clock's last tick" {
 }
 
 test "time can't pass beyond a hold or the work, and a new lock starts a new stretch" {
-  var kernel = motor_and_log()
+  var kernel = Kernel.new(motor_and_log())
   kernel.start(log)
   kernel.lock(bus)
   expect kernel.advance(6) fails :beyond_hold
@@ -317,7 +306,7 @@ test "time can't pass beyond a hold or the work, and a new lock starts a new str
 }
 
 test "the older reasons come first, then work, then hold" {
-  var kernel = motor_and_log()
+  var kernel = Kernel.new(motor_and_log())
   kernel.advance(1)
   kernel.start(log)
   kernel.lock(bus)

@@ -1,5 +1,6 @@
-import ../core/declarations { HoldLimit, Need, Timing }
+import ../core/declarations { Need }
 import ../core/ticks { max_ticks }
+import ../test/helpers/fixtures { log, motor, motor_and_log, next_fault }
 
 const slow = JobId(0)
 const fast = JobId(1)
@@ -141,35 +142,9 @@ test "the release of an undeclared job is a fault once, and the others still run
   expect simulation.run((_, _, edit _) => :finish).jobs.map(job => job.runs) == [1, 1]
 }
 
-const motor = JobId(0)
-const log = JobId(1)
-
-fn motor_and_log(arrivals: [Arrival]) -> Simulation {
-  var declared = Declarations.new()
-  needs = [Need { resource: declared.add_resource("bus") }]
-  _ = declared.add_job("motor", 10, 8, needs, Timing { gap: 10, work: 2 })
-  holds: List<HoldLimit> = [HoldLimit { resource: bus, ticks: 5 }]
-  _ = declared.add_job("log", 100, 8, needs, Timing { gap: 1000, work: 14, holds })
-  Simulation.new(declared, arrivals)
-}
-
-// Carries on with every job following one script, and returns the fault that stops it.
-fn Simulation.next_fault(edit self, script: [Action]) -> Fault? {
-  _ = @run((_, step, edit _) => script.get(step) else :finish) catch fault { return fault }
-  none
-}
-
-test "a release that's too soon is a fault at its tick, and is skipped if the caller carries on" {
-  var simulation = motor_and_log([Arrival.periodic(motor, 9, until: 30)])
-  expect simulation.next_fault([:compute(2)]) == Fault { time: 9, job: motor, reason: :too_soon }
-  expect simulation.next_fault([:compute(2)]) == Fault { time: 27, job: motor, reason: :too_soon }
-  expect simulation.next_fault([:compute(2)]) is none
-  expect simulation.report().job(motor).runs == 2
-}
-
 test "an overrun is a fault when the job asks to compute, even if a release would split it" {
   interruption = Arrival { job: motor, first: 8, period: 0, count: each(0, 1) }
-  var simulation = motor_and_log([Arrival.once(log, 0), interruption])
+  var simulation = Simulation.new(motor_and_log(), [Arrival.once(log, 0), interruption])
 
   // Each time that the caller carries on, log is asked for its third action again.
   for (ticks, reason) in [
@@ -177,7 +152,7 @@ test "an overrun is a fault when the job asks to compute, even if a release woul
     (9, :beyond_work),
     (max_ticks, :clock_overflow),
   ] {
-    expect simulation.next_fault([:compute(6), :lock(bus, 1), :compute(ticks)])
+    expect next_fault(edit simulation, [:compute(6), :lock(bus, 1), :compute(ticks)])
       == Fault { time: 6, job: log, reason }
   }
 }
@@ -185,7 +160,7 @@ test "an overrun is a fault when the job asks to compute, even if a release woul
 test "a job without timing only runs out of clock after the releases that come first" {
   var simulation = two_jobs([Arrival.once(slow, 0), Arrival.once(slow, 8)])
   for _ in 0..2 {
-    expect simulation.next_fault([:compute(1), :compute(max_ticks)])
+    expect next_fault(edit simulation, [:compute(1), :compute(max_ticks)])
       == Fault { time: 8, job: slow, reason: :clock_overflow }
   }
 }

@@ -4,36 +4,15 @@ import onestack {
   Analysis, Declarations, HoldLimit, JobId, Kernel, MissingTiming, Need, Refusal, ResourceId,
   Timing, Verdict, max_ticks,
 }
+import ./helpers/fixtures { bus, independent_jobs, log, motor, motor_and_log }
 
-// Each job is a deadline, a gap and a work.
-fn independent(jobs: [(Int, Int, Int)]) -> Declarations {
-  var declared = Declarations.new()
-  for (deadline, gap, work) in jobs {
-    _ = declared.add_job("job", deadline, 0, timing: Timing { gap, work })
-  }
-
-  declared
-}
-
-// The job needs one unit of the first resource.
+// The job is a deadline, a gap and a work, and needs one unit of the first resource.
 fn add_user(edit declared: Declarations, name: Str, job: (Int, Int, Int), hold: Int?) {
   (deadline, gap, work) = job
   resource = ResourceId(0)
   var timing = Timing { gap, work }
   if hold is some(ticks) { timing.holds.push(HoldLimit { resource, ticks }) }
   _ = declared.add_job(name, deadline, 0, [Need { resource }], timing)
-}
-
-const motor = JobId(0)
-const log = JobId(1)
-const bus = ResourceId(0)
-
-fn motor_and_log(log_hold: Int?) -> Declarations {
-  var declared = Declarations.new()
-  _ = declared.add_resource("bus")
-  add_user(edit declared, "motor", (10, 10, 2), none)
-  add_user(edit declared, "log", (100, 1000, 14), log_hold)
-  declared
 }
 
 // Each job's spare, response bound, window, demand and blocking, and who blocks it.
@@ -114,21 +93,21 @@ test "a job needs none of a resource that's declared after it, and its hold is i
 }
 
 test "the tightest window can be longer than any deadline" {
-  expect_result(independent([(7, 4, 3), (10, 40, 5)]), :safe, [
+  expect_result(independent_jobs([(7, 4, 3), (10, 40, 5)]), :safe, [
     "0, 7, 11, 11, 0", "0, 10, 11, 11, 0",
   ])
 }
 
 test "a load of exactly 1 can be safe, and any more is an overload" {
   full: List<(Int, Int, Int)> = [(2, 2, 1), (3, 3, 1), (6, 6, 1)]
-  expect_result(independent(full), :safe, ["0, 2, 6, 6, 0", "0, 3, 6, 6, 0", "0, 6, 6, 6, 0"])
-  expect_result(independent(full + [(1_000_000, 1_000_000, 1)]), :overloaded, [])
-  expect_result(independent([]), :safe, [])
-  expect Analysis.of(independent([(1, 1, 2)])).job(JobId(0)) is none
+  expect_result(independent_jobs(full), :safe, ["0, 2, 6, 6, 0", "0, 3, 6, 6, 0", "0, 6, 6, 6, 0"])
+  expect_result(independent_jobs(full + [(1_000_000, 1_000_000, 1)]), :overloaded, [])
+  expect_result(independent_jobs([]), :safe, [])
+  expect Analysis.of(independent_jobs([(1, 1, 2)])).job(JobId(0)) is none
 }
 
 test "the check names the first job without timing, and the kernel puts no limits on such jobs" {
-  var declared = independent([(10, 10, each(1, 11))])
+  var declared = independent_jobs([(10, 10, each(1, 11))])
   second = declared.add_job("second", 5, 0)
   third = declared.add_job("third", 5, 0)
   missing = MissingTiming { job: second, name: "second" }
@@ -145,16 +124,16 @@ test "the check names the first job without timing, and the kernel puts no limit
 }
 
 test "past its limits, the check is undecided" {
-  expect Analysis.of(independent(List.filled(1000, (1000, 1000, 1)))).verdict == :safe
-  expect_result(independent(List.filled(1001, (2000, 2000, 1))), :undecided, [])
+  expect Analysis.of(independent_jobs(List.filled(1000, (1000, 1000, 1)))).verdict == :safe
+  expect_result(independent_jobs(List.filled(1001, (2000, 2000, 1))), :undecided, [])
 
-  full = independent([(202, 202, 101), (206, 206, 103)])
+  full = independent_jobs([(202, 202, 101), (206, 206, 103)])
   expect Analysis.of(full).verdict == :safe
   expect Analysis.of(full, max_steps: 30_000) == Analysis { verdict: :undecided }
 }
 
 test "a job without timing is named even if there are too many jobs to decide" {
-  var declared = independent(List.filled(1001, (2000, 2000, 1)))
+  var declared = independent_jobs(List.filled(1001, (2000, 2000, 1)))
   expect "{Analysis.of(declared)}" == "verdict: undecided"
 
   last = declared.add_job("last", 2000, 0)
@@ -169,7 +148,7 @@ test "a fast sampler beside hourly and daily work is decided" {
     (3_600_000_000, 3_600_000_000, 600_000_000),
     (6_840_000_000, 86_400_000_000, 1000),
   ]
-  expect_result(independent(jobs), :safe, [
+  expect_result(independent_jobs(jobs), :safe, [
     "9, 1, 10, 1, 0",
     "2640000000, 960000000, 3600000000, 960000000, 0",
     "5279999000, 1560001000, 7200000000, 1920001000, 0",
@@ -179,7 +158,7 @@ test "a fast sampler beside hourly and daily work is decided" {
 test "so are 998 fast jobs beside two slow ones" {
   fast = List.filled_by(998, i => (10_000 + i, 10_000 + i, 1))
   slow = [(18_000_000_000, 18_000_000_000, 3_000_000_000), (34_200_000_000, 432_000_000_000, 1000)]
-  analysis = Analysis.of(independent(fast + slow))
+  analysis = Analysis.of(independent_jobs(fast + slow))
   expect analysis.verdict == :safe
 
   figures = outline(analysis)
@@ -190,11 +169,11 @@ test "so are 998 fast jobs beside two slow ones" {
 
 test "figures near the clock's limit are exact" {
   most = i128(max_ticks)
-  expect_result(independent([(0, max_ticks, max_ticks)]), :may_be_late, [
+  expect_result(independent_jobs([(0, max_ticks, max_ticks)]), :may_be_late, [
     "{-most}, {most}, 0, {most}, 0",
   ])
   expect_result(
-    independent([(0, max_ticks, max_ticks - 1), (max_ticks, max_ticks, 1)]),
+    independent_jobs([(0, max_ticks, max_ticks - 1), (max_ticks, max_ticks, 1)]),
     :may_be_late,
     [
       "{1 - most}, {most - 1}, 0, {most - 1}, 0",
@@ -211,8 +190,8 @@ test "the result prints as a table with names, or as just the verdict if there a
     verdict: may be late
     """
 
-  expect "{Analysis.of(independent([]))}" == "verdict: safe"
-  expect "{Analysis.of(independent([(1, 1, 2)]))}" == "verdict: overloaded"
+  expect "{Analysis.of(independent_jobs([]))}" == "verdict: safe"
+  expect "{Analysis.of(independent_jobs([(1, 1, 2)]))}" == "verdict: overloaded"
   expect "{Analysis.of(motor_and_log(9), max_steps: 0)}" == "verdict: undecided"
 }
 

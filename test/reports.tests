@@ -5,19 +5,11 @@ import onestack {
   max_ticks,
 }
 import random
+import ./helpers/fixtures { next_fault }
 import ./helpers/policy_model { declarations_for, random_timed_model, with_random_marks }
 
 const a = JobId(0)
 const b = JobId(1)
-
-// Carries on with every job following one script, and returns the fault that stops it.
-fn next_fault(edit simulation: Simulation, script: [Action]) -> Fault? {
-  _ = simulation.run((_, step, edit _) => script.get(step) else :finish) catch fault {
-    return fault
-  }
-
-  none
-}
 
 // The lines that follow the stack's.
 fn added_lines(report: Report) -> List<Text> {
@@ -86,7 +78,7 @@ fn only_a(arrivals: [Arrival]) -> Simulation {
   Simulation.new(declared, arrivals)
 }
 
-test "each release that comes too soon is counted as refused" {
+test "a release that's too soon is a fault at its tick, and is skipped and counted as refused" {
   var simulation = only_a([Arrival.periodic(a, 9, until: 82)])
   for i, time in [9, 27, 45, 63, 81] {
     expect next_fault(edit simulation, [:compute(2)]) == Fault { time, job: a, reason: :too_soon }
