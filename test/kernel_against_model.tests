@@ -2,9 +2,8 @@
 
 import onestack { JobId, Kernel, Refusal, ResourceId }
 import random
-import ./helpers/policy_model {
-  Instance, Model, declarations_for, random_model, random_timed_model, with_random_marks,
-}
+import ./helpers/policy_model { Instance, Model, declarations_for }
+import ./helpers/random_models { Mix, random_model }
 
 fn release(edit model: Model, edit kernel: Kernel, job: Int) {
   expect refusal_of(() => kernel.release(JobId(job))) == model.release(job)
@@ -159,19 +158,10 @@ fn expect_agreement(edit rng: random.Rng, take start: Model) {
 
 test "the kernel agrees with the model, call by call" (seed: u64) {
   var rng = random.new(seed)
-  model = random_model(edit rng)
-  expect_agreement(edit rng, model)
-}
-
-test "they also agree when jobs have timing" (seed: u64) {
-  var rng = random.new(seed)
-  model = random_timed_model(edit rng)
-  expect_agreement(edit rng, model)
-}
-
-test "they also agree when some jobs are marked" (seed: u64) {
-  var rng = random.new(seed)
-  unmarked = if rng.below(2) == 0 { random_model(edit rng) } else { random_timed_model(edit rng) }
-  model = with_random_marks(edit rng, unmarked)
-  expect_agreement(edit rng, model)
+  for mix in Mix.all {
+    for _ in 0..20 {
+      model = random_model(edit rng, mix)
+      expect_agreement(edit rng, model)
+    }
+  }
 }

@@ -6,7 +6,8 @@ import onestack {
 }
 import random
 import ./helpers/fixtures { next_fault }
-import ./helpers/policy_model { declarations_for, random_timed_model, with_random_marks }
+import ./helpers/policy_model { declarations_for }
+import ./helpers/random_models { random_model }
 
 const a = JobId(0)
 const b = JobId(1)
@@ -162,8 +163,7 @@ test "every report counts each release once, unless it's unfinished and not yet 
   seed: u64,
 ) {
   var rng = random.new(seed)
-  unmarked = random_timed_model(edit rng)
-  model = if rng.below(2) == 0 { unmarked } else { with_random_marks(edit rng, unmarked) }
+  model = random_model(edit rng, each(:timed, :timed_and_marked))
   arrivals = List.filled_by(rng.below(9), _ => Arrival {
     job: JobId(rng.below(model.jobs.size + 2) - 1),
     first: rng.below(30),

@@ -3,9 +3,8 @@
 
 import onestack { Action, Arrival, Fault, JobId, JobReport, Report, ResourceId, Run, Simulation }
 import random
-import ./helpers/policy_model {
-  Instance, Model, ModelJob, declarations_for, random_model, random_timed_model, with_random_marks,
-}
+import ./helpers/policy_model { Instance, Model, ModelJob, declarations_for }
+import ./helpers/random_models { Mix, random_model }
 
 // What an onlooker sees: a job is asked for its next action, a run ends, or a fault stops it all.
 type Event = asked(Int, Int) | finished(Run, Report) | stopped(Fault)
@@ -202,16 +201,20 @@ fn expect_agreement(model: Model, arrivals: [Arrival], scripts: [List<Action>]) 
 
 test "the simulator agrees with the model on every action, run and report" (seed: u64) {
   var rng = random.new(seed)
-  for _ in 0..10 {
-    model = random_model(edit rng)
-    scripts = model.jobs.map(job => random_script(edit rng, job))
-    expect_agreement(model, random_arrivals(edit rng, model.jobs.size), scripts)
+  for mix in Mix.all {
+    for _ in 0..200 {
+      model = random_model(edit rng, mix)
+      scripts = model.jobs.map(job => random_script(edit rng, job))
+      expect_agreement(model, random_arrivals(edit rng, model.jobs.size), scripts)
+    }
   }
 }
 
-test "they also agree on where a workload that breaks a rule stops" (seed: u64) {
+test "the simulator agrees with the model on where a workload that breaks a rule stops" (
+  seed: u64,
+) {
   var rng = random.new(seed)
-  model = random_model(edit rng)
+  model = random_model(edit rng, :plain)
   var scripts = model.jobs.map(job => random_script(edit rng, job))
   edit script = scripts[rng.below(scripts.size)]
   stray: List<Action> = [:unlock, :finish, :lock(ResourceId(rng.below(4)), rng.below(3))]
@@ -220,23 +223,4 @@ test "they also agree on where a workload that breaks a rule stops" (seed: u64) 
   // Now and then, the arrivals can also name a job that hasn't been declared.
   job_count = model.jobs.size + Int(rng.below(4) == 0)
   expect_agreement(model, random_arrivals(edit rng, job_count), scripts)
-}
-
-test "they also agree when jobs have timing, whether or not they keep to it" (seed: u64) {
-  var rng = random.new(seed)
-  for _ in 0..10 {
-    model = random_timed_model(edit rng)
-    scripts = model.jobs.map(job => random_script(edit rng, job))
-    expect_agreement(model, random_arrivals(edit rng, model.jobs.size), scripts)
-  }
-}
-
-test "they also agree when some jobs are marked" (seed: u64) {
-  var rng = random.new(seed)
-  for _ in 0..10 {
-    unmarked = if rng.below(4) > 0 { random_model(edit rng) } else { random_timed_model(edit rng) }
-    model = with_random_marks(edit rng, unmarked)
-    scripts = model.jobs.map(job => random_script(edit rng, job))
-    expect_agreement(model, random_arrivals(edit rng, model.jobs.size), scripts)
-  }
 }

@@ -1,8 +1,7 @@
 // A slow model of the stack resource policy, which shares no code with the kernel. It works
 // everything out again each time, and gives each job a frame of its own.
 
-import onestack { Declarations, HoldLimit, JobId, Need, Refusal, ResourceId, Run, Timing }
-import random
+import onestack { Declarations, JobId, Need, Refusal, ResourceId, Run, Timing }
 
 pub data ModelJob {
   deadline: Int,
@@ -139,52 +138,6 @@ pub fn Model.release(edit self, job: Int) -> Refusal? {
   @last_releases[job] = @now
   @waiting.push(Instance { job, released: @now, deadline: @now + declared.deadline })
   none
-}
-
-// Few deadlines and units, so that ties and shortages are common.
-pub fn random_model(edit rng: random.Rng) -> Model {
-  units = List<Size>.filled_by(rng.below(4), _ => rng.below(5))
-  jobs = List.filled_by(1 + rng.below(7), _ => ModelJob {
-    deadline: 5 * rng.below(8),
-    frame_size: rng.below(6),
-    needs: units.map(total => if rng.below(2) == 0 { Size(0) } else { rng.below(total + 1) }),
-  })
-
-  Model { units, jobs }
-}
-
-// Marks a few of the jobs, or most, or all.
-pub fn with_random_marks(edit rng: random.Rng, take model: Model) -> Model {
-  quarters = 1 + rng.below(4)
-  for edit job in model.jobs { job.never_preempted = rng.below(4) < quarters }
-  model
-}
-
-// Some of the resources are left without a hold.
-pub fn random_timing(edit rng: random.Rng, resource_count: Size, gap: Int, work: Int) -> Timing {
-  var holds = List<HoldLimit>()
-  for resource in 0..resource_count {
-    hold = HoldLimit { resource: ResourceId(resource), ticks: rng.below(work + 1) }
-    if rng.below(4) > 0 { holds.push(hold) }
-  }
-
-  rng.shuffle(edit holds)
-  Timing { gap, work, holds }
-}
-
-// Most of the jobs have timing, which a random workload will often break.
-pub fn random_timed_model(edit rng: random.Rng) -> Model {
-  var model = random_model(edit rng)
-  resource_count = model.units.size
-  for edit job in model.jobs {
-    gap = 1 + rng.below(12)
-    work = rng.below(14)
-    if rng.below(5) > 0 {
-      job.timing = random_timing(edit rng, resource_count, gap, work)
-    }
-  }
-
-  model
 }
 
 pub fn declarations_for(model: Model) -> Declarations {
