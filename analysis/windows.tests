@@ -29,7 +29,8 @@ test "a long slope down to a slow job's deadline takes few tries" {
     == (2 * slow, slow * 8 / 10 - 1)
 }
 
-// These take just this many tries without it, and it's no help at a load of 1.
+// Looking ahead is no help at a load of 1, so these take just the tries that the search itself
+// does.
 test "looking ahead spends no tries" {
   expect tightest([(190, 202, 101), (150, 206, 103)], tries: 409).size == 3
   expect tightest([(20, 21, 7), (33, 33, 11), (30, 39, 13)], tries: 404).size == 4

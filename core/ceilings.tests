@@ -12,7 +12,7 @@ test "a mutex has one step, however many jobs use it" {
 
 type Small = Int where 0 <= it < 8
 
-test "it's the shortest deadline of those who need more than is free" (needs: [(Small, Small)]) {
+test "a ceiling is the shortest deadline that needs more than is free" (needs: [(Small, Small)]) {
   var ceilings = Ceilings.new()
   for (units, deadline) in needs { ceilings.add_need(units, deadline) }
   for free in 0..9 {

@@ -305,7 +305,7 @@ test "time can't pass beyond a hold or the work, and a new lock starts a new str
   expect kernel.finish().finished == 14
 }
 
-test "the older reasons come first, then work, then hold" {
+test "advance reports a start that's due or the clock's limit first, then work, then hold" {
   var kernel = Kernel.new(motor_and_log())
   kernel.advance(1)
   kernel.start(log)

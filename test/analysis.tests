@@ -155,7 +155,7 @@ test "a fast sampler beside hourly and daily work is decided" {
   ])
 }
 
-test "so are 998 fast jobs beside two slow ones" {
+test "998 fast jobs beside two slow ones are decided" {
   fast = List.filled_by(998, i => (10_000 + i, 10_000 + i, 1))
   slow = [(18_000_000_000, 18_000_000_000, 3_000_000_000), (34_200_000_000, 432_000_000_000, 1000)]
   analysis = Analysis.of(independent_jobs(fast + slow))
@@ -256,7 +256,7 @@ test "a hold that could only block from on top of a marked job isn't blamed" {
     == [JobId(2), JobId(2), none]
 }
 
-test "it's still blamed if it can block by itself, or from on top of an unmarked job" {
+test "a hold is blamed if it can block by itself, or from on top of an unmarked job" {
   var with_d = pool_with_marked_c(2)
   add_user(edit with_d, "d", (200, 200, 1), none)
   for declared in [pool_with_marked_c(2, is_c_marked: false), pool_with_marked_c(1), with_d] {

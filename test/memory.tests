@@ -76,7 +76,7 @@ test "no memory is asked for while each marked job blocks the next" {
   expect allocated == 0
 }
 
-test "past those limits, a kernel grows and loses nothing" {
+test "a kernel that outgrows its room for releases and locks allocates, and loses nothing" {
   var kernel = Kernel.new(nesting_jobs(1, 1))
   expect sim.bytes_allocated(() => {
     for _ in 0..100 { kernel.release(JobId(0)) }

@@ -12,8 +12,8 @@ import ./helpers/random_models { random_model }
 const a = JobId(0)
 const b = JobId(1)
 
-// The lines that follow the stack's.
-fn added_lines(report: Report) -> List<Text> {
+// The lines that follow the stack's, which list the overdue and refused releases.
+fn lines_after_stack(report: Report) -> List<Text> {
   text = "{report}"
   text.lines()[report.jobs.size + 2..].map(line => "{line}")
 }
@@ -43,11 +43,11 @@ test "releases that are past their deadlines are overdue until they finish, and 
 
   expect simulation.next_run((_, _, edit _) => :finish)?.job == a
   expect runs_and_late(simulation.report()) == [(1, 1), (0, 0)]
-  expect added_lines(simulation.report()) == ["b: 3 overdue, 0 refused"]
+  expect lines_after_stack(simulation.report()) == ["b: 3 overdue, 0 refused"]
 
   expect next_fault(edit simulation, []) is none
   expect runs_and_late(simulation.report()) == [(1, 1), (5, 3)]
-  expect added_lines(simulation.report()).is_empty()
+  expect lines_after_stack(simulation.report()).is_empty()
 }
 
 // The first of a burst of releases computes past their deadline, and is the only one to have run.
@@ -59,8 +59,8 @@ fn after_first_of_burst(name: Str, count: Int) -> Simulation {
   simulation
 }
 
-test "a name can't break the added lines, any more than the table" {
-  expect added_lines(after_first_of_burst("x\ny", 3).report())
+test "a newline in a job's name can't break its line of overdue releases" {
+  expect lines_after_stack(after_first_of_burst("x\ny", 3).report())
     == ["x\u{fffd}y: 2 overdue, 0 refused"]
 }
 
@@ -84,23 +84,23 @@ test "a release that's too soon is a fault at its tick, and is skipped and count
   for i, time in [9, 27, 45, 63, 81] {
     expect next_fault(edit simulation, [:compute(2)]) == Fault { time, job: a, reason: :too_soon }
     expect runs_and_late(simulation.report()) == [(i + 1, 0)]
-    expect added_lines(simulation.report()) == ["a: 0 overdue, {i + 1} refused"]
+    expect lines_after_stack(simulation.report()) == ["a: 0 overdue, {i + 1} refused"]
   }
 
   expect next_fault(edit simulation, [:compute(2)]) is none
   expect runs_and_late(simulation.report()) == [(5, 0)]
-  expect added_lines(simulation.report()) == ["a: 0 overdue, 5 refused"]
+  expect lines_after_stack(simulation.report()) == ["a: 0 overdue, 5 refused"]
 }
 
 test "a release at the tick on which a run finishes is only refused by the next call" {
   var simulation = only_a([Arrival.once(a, 0), Arrival.once(a, 2)])
   script: List<Action> = [:compute(2)]
   expect simulation.next_run((_, step, edit _) => script.get(step) else :finish)?.finished == 2
-  expect added_lines(simulation.report()).is_empty()
+  expect lines_after_stack(simulation.report()).is_empty()
 
   expect next_fault(edit simulation, script).map(fault => "{fault}")
     == "at tick 2, in job 0: the job was last released less than its gap ago"
-  expect added_lines(simulation.report()) == ["a: 0 overdue, 1 refused"]
+  expect lines_after_stack(simulation.report()) == ["a: 0 overdue, 1 refused"]
 }
 
 test "a release that's past the clock's limit never arrives, and isn't counted" {
@@ -114,7 +114,7 @@ test "a release that's past the clock's limit never arrives, and isn't counted" 
   }
 
   expect runs_and_late(simulation.report()) == [(1, 0)]
-  expect added_lines(simulation.report()).is_empty()
+  expect lines_after_stack(simulation.report()).is_empty()
 }
 
 test "the releases of undeclared jobs are counted in one total" {
@@ -126,7 +126,7 @@ test "the releases of undeclared jobs are counted in one total" {
 
   expect next_fault(edit simulation, [:compute(2)]) is none
   expect runs_and_late(simulation.report()) == [(1, 0)]
-  expect added_lines(simulation.report()) == ["undeclared jobs: 2 refused"]
+  expect lines_after_stack(simulation.report()) == ["undeclared jobs: 2 refused"]
 }
 
 // What a call of `next_run` returned or failed with, and the report just after it.
@@ -197,7 +197,7 @@ test "every report counts each release once, unless it's unfinished and not yet 
   }
 }
 
-test "the added lines are in order of declaration, with undeclared jobs last" {
+test "overdue and refused releases are listed in order of declaration, with undeclared jobs last" {
   var declared = Declarations.new()
   for name in ["a", "b", "c"] {
     _ = declared.add_job(name, 1, 0, timing: Timing { gap: 9, work: 2 })
@@ -209,6 +209,6 @@ test "the added lines are in order of declaration, with undeclared jobs last" {
     expect next_fault(edit simulation, [:compute(2), :unlock]) is not none
   }
 
-  expect added_lines(simulation.report())
+  expect lines_after_stack(simulation.report())
     == ["a: 1 overdue, 2 refused", "c: 1 overdue, 1 refused", "undeclared jobs: 1 refused"]
 }

@@ -91,7 +91,8 @@ fn main() {
   // These gaps have few common factors, which makes the exact load's fraction long.
   most = List.filled_by(1000, i => (max_ticks - i, max_ticks - i, max_ticks / 2000))
   time_checks("1,000 jobs with 100 resources", [declare(most, 100)], [:safe])
-  time_checks("the same, all marked", [declare(most, 100, never_preempted: true)], [:safe])
+  marked = declare(most, 100, never_preempted: true)
+  time_checks("1,000 marked jobs with 100 resources", [marked], [:safe])
 
   // The load is exactly 1, and the gaps only line up after an age.
   for count in [2, 100, 1000] {
