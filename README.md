@@ -1,11 +1,11 @@
 # onestack
 
-A simulated real-time kernel in which all jobs share one byte stack. It follows Baker's stack resource policy: the earliest deadline runs first, but a job's start is delayed until a ceiling test shows that its needs can be met. So a job that has started never waits for a resource, and nothing deadlocks. Given each job's timing, it can also tell whether a deadline can ever be missed.
+onestack is a simulated real-time kernel for controllers that have no room for a stack per task. You declare your jobs and the resources that they share, and it runs them all on one byte stack. It tells you how much stack they need, how long each one waits, and whether a deadline can ever be missed.
 
-Add it to your project with `stet add PATH/TO/THIS/FOLDER local/onestack`.
+It follows Baker's stack resource policy. The earliest deadline runs first, but a job's start is delayed until a *ceiling test* shows that its needs can be met. So a job that has started never waits for a resource, and nothing deadlocks.
 
 ## Simulating a workload
-Declare the resources and jobs, say when the jobs are released, and give a function that says what each does next.
+Add the package to your project with `stet add PATH/TO/THIS/FOLDER local/onestack`. Put this program in src/main.stet, and run it with `stet run src/main.stet`. It declares a bus and two jobs, says when the jobs are released, and gives a function that says what each does next.
 
 ```stet
 import local/onestack { Action, Arrival, Declarations, Need, Simulation }
@@ -36,46 +36,46 @@ log         100     1     0              18               0               0
 deepest stack use: 192 bytes, of a bound of 192
 ```
 
-- The function's third argument is the job's frame, where it can keep its own state. As on a real stack, a new frame holds whatever earlier jobs left there.
-- *Blocking* is the time that a release waits while a job with a later deadline runs. *Response* is the time from its release to its finish. An unmarked job whose last step is an unlock finishes after any jobs that it was blocking.
-- A release is *overdue* if it was accepted, hasn't finished, and was due before the clock's present tick, whether it's running, preempted or waiting. Once it finishes, it's a late run instead.
-- The *bound* is `declared.stack_bound`. It adds up the largest frame for each relative deadline, since jobs that share one can't preempt each other. Marking jobs as never preempted can lower it, as the next section shows.
-- `run` goes on until every release has finished. To see them one at a time, call `next_run` instead.
-- If a job breaks a rule, such as by locking more than it declared, the call fails with a `Fault` that says which job, when and why.
-- A fault ends only that call, so you can call `run` or `next_run` again. A job whose action was refused is asked again for the same step. A release that was refused, as undeclared or too soon, is skipped, and counted as *refused*. A refused action isn't counted. If the clock has run out, the fault repeats.
-- `simulation.report()` gives the results so far, also after a fault. Each job's has `overdue_releases` and `refused_releases`, and the report's `undeclared_releases` is the total for undeclared jobs. When printed, they follow the stack's line, as `motor: 1 overdue, 2 refused` for each job that has either, and then `undeclared jobs: 3 refused` if there were any.
+Time is counted in ticks, which can be any unit that you like. A *release* asks for one run of a job, and the job's deadline counts from then. A run's *response* is the time from its release to its finish. Its *blocking* is the time that it waits while a job with a later deadline runs. The *bound* is the most stack that these jobs could ever need.
 
-demo/main.stet is a larger example. Build and run it with `stet build demo/main.stet -o tmp/demo && tmp/demo`.
+If a job breaks a rule, such as by locking more than it declared, `run` fails with a `Fault` that says which job, when and why.
 
-## Saving stack with jobs that are never preempted
-Mark a job with `never_preempted: true`, and nothing ever goes on top of its frame.
+demo/main.stet is a larger example. In this folder, run it with `stet run demo/main.stet`.
 
-```stet
-import local/onestack { Declarations }
+The package can also [check deadlines](#checking-whether-a-deadline-can-ever-be-missed) for every pattern of releases, [save stack](#saving-stack-with-marked-jobs) with jobs that you *mark* as never preempted, and let you [drive the kernel yourself](#driving-the-kernel-yourself). Its [fine points](#fine-points) and [limits](#limits) come after those.
 
-fn main() {
-  var declared = Declarations.new()
-  _ = declared.add_job("motor", deadline: 10, frame_size: 32)
-  _ = declared.add_job("radio", deadline: 50, frame_size: 96)
-  _ = declared.add_job("log", deadline: 100, frame_size: 160, never_preempted: true)
+## What's proved
+These hold for any declarations and any sequence of calls on a `Kernel`, as long as memory doesn't run out.
 
-  Console.print("{declared.stack_bound} bytes, and not 288")
-}
-```
-```text
-160 bytes, and not 288
-```
+- **A started job never waits.** If no other job is due to start, it gets any units that it asks for within its declared need. An unlock gives back just what its latest lock took, and it can't finish until it has undone every lock.
+- **Jobs leave the stack in reverse order,** and a job that was preempted finds every byte of its frame as it left it.
+- **The stack stays within the bound,** which is exactly the one that's [described below](#saving-stack-with-marked-jobs).
+- **The earliest deadline starts first,** and of equal ones, the first to be released. It starts exactly when its deadline is earlier than every started job's and it passes the ceiling test. The processor is never idle while a job waits.
+- **Once a marked job has started, no other job starts until it finishes.**
+- **The kernel's blocking times and deepest stack use are exact.** Nobody is blocked unless the running job holds a lock or is marked.
+- **No accepted release is lost, and a call that's refused changes nothing.**
+- **Declarations are recorded as they're given, and a job is kept to its timing.** A job is only refused for a bad need, a bad hold or too large a stack. Its timing only refuses a release that's within its gap, or time that would pass its work or a hold.
+- **No run's response exceeds the bound that the deadline check gives,** so a set that it calls safe is never late.
+- **The check's figures and verdict are [as they're defined](#the-checks-figures).** It's refused exactly when some job has no timing.
+- **Declaring, scheduling and checking never hang or panic,** given numbers in their ranges and fewer than 2^63 releases and needs. `dispatch` never allocates or frees either.
 
-A marked job starts as any other does, and may preempt an unmarked one. From then until it finishes, every waiting job fails the ceiling test, even after an unlock. Releases are still accepted, and wait their turn. So **it can block a more urgent job for its whole work**, which the check below takes into account.
+The proofs stop at `Declarations`, `Kernel` and `Analysis.of`. They don't say that a release will ever start or finish, which is up to the caller and the jobs that run before it.
 
-The bound is the largest of these, in any order of declaration:
-- the sum, over relative deadlines, of the largest unmarked frame with that deadline
-- for each marked job, its own frame plus that sum over only the deadlines longer than its own
+## What's only tested
+- **The simulator and its reports are right.** They're compared with a model that visits every tick. Other tests carry on after every fault, and see that each report counts each release once and stays cheap with a backlog of 100,000. Drawn workloads that pass Baker's schedulability test miss no deadline.
+- **A refusal gives the right reason, and no release is blocked by more than one critical section.** The kernel is compared with a slow model of the policy, call by call.
+- **A start takes constant time, and so does keeping a job to its timing.** A script counts their instructions in systems of size 2, 30 and 1,000. It needs valgrind, and is skipped without it.
+- **The check reaches a verdict within seconds** on the sets that [its limits](#limits-of-the-check) promise. The proofs would allow it to be undecided.
+- **The check names the right job** when blockers tie, or when timing is missing. It's compared with a model that tries every window, and with examples.
+- **The blocking that the check gives can really happen,** if there's one resource, no need is for more than a unit and no deadlines tie.
+- **A kernel takes its memory when it's made,** within [its limits](#limits-of-the-kernel).
+- **A program that uses the package can be released.** A script releases and runs each example on this page, and a program that uses every public function.
+- **Printed text, and times near the clock's limit,** match examples that were worked by hand.
 
-To keep the bound up to date, declaring a marked job visits each unmarked deadline, and declaring an unmarked job visits each marked one. With half of them marked, 1,000 jobs take about 1 ms to declare, and 100,000 take 4 s.
+Nothing checks the other calls' times, or the numbers of words that a kernel takes.
 
 ## Checking whether a deadline can ever be missed
-A simulation shows one pattern of releases. To get an answer for every pattern, give each job its `Timing`.
+A simulation shows one pattern of releases. To get an answer for every pattern, give each job its `Timing`, and call `Analysis.of`.
 
 ```stet
 import local/onestack { Analysis, Declarations, HoldLimit, Need, Timing }
@@ -99,38 +99,51 @@ log         100     66              34     100      34         0  nobody
 verdict: safe
 ```
 
+No run of a job takes longer than its *response bound*, and its *spare* is how far that is inside its deadline. The kernel keeps each job to the three parts of its timing, and a job without timing has no such limits.
+
 | Timing | What it is | What the kernel refuses |
 |-|-|-|
 | `gap` | The fewest ticks between releases, at least 1 | A release that's sooner after the last accepted one, as `:too_soon` |
 | `work` | The most ticks that one run computes | Time passing beyond it, as `:beyond_work` |
-| `holds` | For a resource that the job lists, the most ticks that it computes at a stretch while holding one or more units, nested locks included. One that's left out equals the work | Time passing beyond it, as `:beyond_hold` |
+| `holds` | For each resource, the most ticks that the job computes at a stretch while it has any units. One that's left out equals the work | Time passing beyond it, as `:beyond_hold` |
 
-Time spent preempted counts toward neither work nor holds. In a simulation these refusals are faults, at the tick of the release or at which the job asks to compute. `add_job` refuses a hold that exceeds the work, is given twice, or is for a resource that the job doesn't list. A job without timing has no limits, and `Analysis.of` fails with a `MissingTiming` that names the first such job.
-
-For a window of L ticks:
-- *Demand* is the sum, over jobs with deadlines of at most L, of work × (1 + (L − deadline) ÷ gap, rounded down).
-- *Blocking* is the longest hold, by a job whose deadline exceeds L, that can hold back a job whose deadline doesn't. It can if both need one or more units of that resource, and it has too few for both needs plus those of all unmarked jobs with longer deadlines than the holder's. The whole work of a marked job whose deadline exceeds L counts as such a hold, whatever it needs. Ties go to the job declared first, then to its whole work, then the resource declared first.
-- *Spare* is L − demand − blocking, and may be negative.
-
-A job's spare is the least of all windows at least as long as its deadline, and its row shows the shortest window that has it. Its *response bound* is its deadline minus its spare. To read the figures as values, use `analysis.jobs` or `analysis.job(id)`. There `blocker` names a hold that blocks. If it's a marked job's work that does, `blocker` is none, `marked_blocker` names the job, and the table says `log, never preempted`.
+The check gives one of four verdicts. If a job has no timing, it fails instead with a `MissingTiming` that names the first such job.
 
 | `analysis.verdict` | When | Figures |
 |-|-|-|
-| `:overloaded` | The load, the exact sum of work/gap, exceeds 1 | no |
 | `:safe` | No spare is negative, so no run is ever late | yes |
 | `:may_be_late` | Some spare is negative | yes |
-| `:undecided` | The set is past one of the limits below | no |
+| `:overloaded` | The *load*, which is the exact sum of work/gap, exceeds 1 | no |
+| `:undecided` | The set is past one of [the check's limits](#limits-of-the-check) | no |
 
-The check is undecided in three cases.
-- There are more than 1,000 jobs, whatever their load.
-- The busy period is longer than `max_ticks`. That's the time that it takes to catch up, if all jobs are released at once and then as often as they may be.
-- It would take more than `max_steps`, which is 2.1 billion unless you pass another number to `Analysis.of`. Each try takes a step for each job, and at least 100, and looks at one window or two. **The limit that remains is a load at or very near 1,** with gaps that seldom line up. The more jobs there are, the sooner it comes: 1,000 jobs can be undecided at 99.99%, and two at 100%. Giving up takes about 10 s for 100 jobs or more, and less for fewer, in an optimized build.
+## Saving stack with marked jobs
+The bound, `declared.stack_bound`, adds up the largest frame for each deadline, since jobs that share a deadline can't preempt each other. To lower it, mark a job with `never_preempted: true`. Nothing ever goes on top of that job's frame.
 
-The default is enough for 100 jobs with gaps and deadlines from 1,000 to 1,000,000 and a load of up to 99%. Their busy period is under 10^8 ticks, so it has under 10 million releases, and the windows have as many deadlines. Each try passes at least one of those, and 21 million tries are allowed. In practice it takes far fewer: the slowest of 300 such sets in test_programs/large_checks.stet takes about 1 ms.
+```stet
+import local/onestack { Declarations }
 
-Fast jobs can be mixed with slow ones, such as a sampler with hourly work. With gaps from 10 to 10^12, deadlines from a tenth of the gap to all of it and a load of up to 90%, drawn sets of 100 jobs take a few milliseconds, and those of 1,000 about 0.1 s. That's measured, and not proved.
+fn main() {
+  var declared = Declarations.new()
+  _ = declared.add_job("motor", deadline: 10, frame_size: 32)
+  _ = declared.add_job("radio", deadline: 50, frame_size: 96)
+  _ = declared.add_job("log", deadline: 100, frame_size: 160, never_preempted: true)
+
+  Console.print("{declared.stack_bound} bytes, and not 288")
+}
+```
+```text
+160 bytes, and not 288
+```
+
+With marks, the bound is the largest of these sums, in any order of declaration:
+- the largest unmarked frame of each deadline
+- for each marked job, its own frame and the largest unmarked one of each longer deadline
+
+A marked job starts as any other does, and may preempt an unmarked one. From then until it finishes, new releases wait their turn, even after an unlock. So **it can block a more urgent job for its whole work,** and marking it can turn a safe set into one that may be late.
 
 ## Driving the kernel yourself
+A `Kernel` is told what happens, one call at a time, and says which job runs.
+
 ```stet
 import local/onestack { Declarations, Kernel }
 
@@ -164,50 +177,73 @@ fn main() {
 | `dispatch()` | Starts a job if one is due, and returns the job that's to run | constant |
 | `advance(ticks)` | Lets time pass | constant |
 | `overrun(ticks)` | Says whether that many ticks would break the running job's work or a hold | constant |
-| `frame()` | The running job's bytes, to read or write | constant |
+| `frame()` | Lends the running job's bytes, to read or write | constant |
 | `lock(resource, units)` | Takes units, up to the job's declared need | logarithmic |
-| `unlock()` | Undoes the job's latest lock | constant |
+| `unlock()` | Undoes the job's latest lock, even one of 0 units | constant |
 | `finish()` | Ends the job, and returns its times, with how long it was blocked | logarithmic |
 
-Call `dispatch` after a release, an unlock or a finish. While a start is due, `advance`, `lock`, `unlock` and `finish` fail with `:start_due`. A call that's refused changes nothing.
+Call `dispatch` after a release, an unlock or a finish. While a start is due, `advance`, `lock`, `unlock` and `finish` fail with `:start_due`.
 
-A kernel takes its memory when it's made: the stack, about 36 words for each job, 4 more if it's marked, 6 for each need, and 2 for each pair of a job and a resource, or 3 if the job has timing. If the machine doesn't have that much, the program stops. A kernel only asks for more if there are more waiting releases than jobs, or more locks held than needs declared, not counting needs of 0 units. A need of several units counts once, so locking them one at a time can allocate. A copy of a kernel doesn't get that spare room, and grows as it's used.
+## Fine points
+### Jobs
+- `add_job` refuses a need that's undeclared, repeated or more than the resource has. It refuses a hold that exceeds the work, is given twice, or is for a resource that the job doesn't list.
+- A job passes the ceiling test if no marked job is running, and the free units meet its needs and those of every job whose declared deadline is as short.
+- An unlock isn't a finish. An unmarked job whose last step is an unlock finishes after any jobs that it was blocking, and their time counts toward its response.
+- A hold runs on through nested locks. Time spent preempted counts toward neither work nor holds.
 
-## What's proved
-These hold for any declarations, and any sequence of calls on a `Kernel`, as long as memory doesn't run out.
-- **A started job never waits.** When the running job asks for units within its declared need, and no start is due, `lock` returns, succeeds and takes them from units that were free.
-- **An unlock undoes the latest lock,** even one of 0 units, and gives back just what that took. It succeeds whenever the running job holds a lock and no start is due. A job can't finish while it holds one.
-- **Jobs leave in reverse order.** `finish` removes the newest frame and no other, and no other call removes any.
-- **Preemption leaves a frame intact.** Whatever is called or written while a job is preempted, it's the same job with the same bytes when it's back on top (proved.stet).
-- **Once a marked job has started, no other job starts until it finishes.** It's still the running job after any call but `finish`.
-- **The stack stays within the bound.** It has exactly `stack_bound` bytes, and every start finds room for its whole frame. The bound is exactly the largest of the sums that are described above.
-- **The earliest deadline starts first,** and of equal ones, the first to be released. `dispatch` starts that job exactly when its deadline is earlier than every started job's and it passes the ceiling test. That test is the policy's and no stricter: no marked job may be running, and the free units have to meet the needs of the job, and of every job whose relative deadline is as short. So the processor is never idle while a job waits.
-- **A run's blocking time is exact.** It's the number of ticks since its release in which a job with a later deadline ran. Nobody is blocked unless the running job holds a lock or is marked.
-- **The deepest stack use is exact.** It's the most that the started jobs' declared frames have added up to at one time.
-- **A job is kept to its timing.** A declared job's release is refused exactly when it's within the gap. When no start is due and the clock has room, `advance` is refused exactly when it would go past the running job's work or one of its holds. Only the time that a job spends on top counts.
-- **No run's response exceeds its job's response bound,** however the kernel is driven, so a safe set is never late (proved.stet). This relies on the kernel refusing whatever breaks a job's timing, and on only `advance` taking ticks. On real hardware, count the kernel's own time in each job's work and holds.
-- **The check's figures are as they're defined above,** over windows of every length that an Int holds. The hold or marked job that's named fits the definition of blocking, and is that long. Which is named in a tie is only tested. The verdict follows from the figures, and for up to 1,000 jobs it's `:overloaded` exactly when the load exceeds 1. The definitions are cautious: a hold that's named might never really block, and a `:may_be_late` set might never be late.
-- **The check always ends and never panics,** and is refused exactly when some job has no timing. That it decides anything, and isn't just `:undecided`, is only tested.
-- **No accepted release is lost, and a call that's refused changes nothing.** A release stays in the queue until it starts.
-- **Declaring and scheduling never hang or panic.** That covers `add_resource`, `add_job`, `Kernel.new`, `release`, `dispatch`, `advance`, `lock`, `unlock` and `finish`, given numbers in their ranges and fewer than 2^63 releases and needs. `dispatch` never allocates or frees either.
-- **Declarations are recorded as they're given.** A job is only refused for a need that's undeclared, repeated or too large, for a hold that's too long, repeated or not of a listed resource, or if the bound would pass its limit.
+### Simulations and faults
+- The third argument of the function that you give `run` is the job's frame, where it can keep its own state.
+- `run` goes on until every release has finished. To see the runs one at a time, call `next_run` instead.
+- A job that breaks its timing causes a fault at the tick of the release, or at which it asks to compute.
+- A fault ends only that call, so you can call `run` or `next_run` again. A job whose action was refused is asked again for the same step. If the clock has run out, the fault repeats.
+- A release that's undeclared or too soon is skipped, and counted as *refused*. A refused action isn't counted.
+- A release is *overdue* if it was accepted, hasn't finished, and was due before the present tick. Once it finishes, it's a late run instead.
+- `simulation.report()` gives the results so far, even after a fault. Each job has `overdue_releases` and `refused_releases`, and `undeclared_releases` is the total for undeclared jobs. If there are any, they're printed after the stack's line, as `motor: 1 overdue, 2 refused` and then `undeclared jobs: 3 refused`.
 
-The proofs stop at `Kernel`, `Declarations` and `Analysis.of`. They say nothing about `Simulation`, its `Report` or any printed text, or that a release will ever start or finish, which is up to the caller and the jobs that run before it.
+### The check's figures
+The check looks at windows of time. These are the figures for a window of L ticks.
+- *Demand* is the sum, over jobs with deadlines of at most L, of work × (1 + (L − deadline) ÷ gap, rounded down).
+- *Blocking* is the longest hold, by a job whose deadline exceeds L, that can hold back a job whose deadline doesn't. It can if both need the resource, and it has too few units for both needs plus those of all unmarked jobs with longer deadlines than the holder's. The whole work of a marked job whose deadline exceeds L counts as such a hold, whatever it needs.
+- *Spare* is L − demand − blocking, and may be negative.
 
-## What's only tested
-- **A program that uses the package can be released.** Its release proves some of the package's claims again, so test/callers.sh adds the package to a new project. There it releases and runs each example on this page, and the programs in test_programs/callers/, one of which uses every public function.
-- **A start takes constant time.** test/constant_time.sh counts the instructions that `dispatch` runs on each of its paths, in an unoptimized build. They have to be the same whether there are 2, 30 or 1,000 each of nested jobs, waiting releases, resources, locks and bytes in a frame, or of finished marked jobs that blocked a release which still waits. The script needs valgrind, and is skipped without it. The compiler also checks that `dispatch` leaves the queue's upkeep to the next release or finish.
-- **Keeping to work and holds takes constant time.** The same script counts a lock, each timing path of `advance` and an unlock, with 2, 30 or 1,000 each of nested jobs and locks.
-- **The check decides what it promises to, within seconds.** test/large_checks.sh runs 301 sets of 100 jobs at a load of about 99%, 4,206 of 3 to 1,000 jobs that mix fast and slow ones, two of 1,000 jobs with 100 resources, and three that it has to give up on.
-- **The check is compared with a model that tries every window.** Besides what's proved, that checks who's named when holds tie. Examples check which job a `MissingTiming` names, and the table's text.
-- **The blocking can really happen,** if there's one resource, no need is for more than a unit and no deadlines tie. A kernel tries every way of stacking the jobs of drawn sets, and the longest blocking that it finds is the check's.
-- **A kernel takes its memory when it's made.** Tests go right up to both of the limits above, and see that nothing is allocated.
-- **The kernel is compared with a slow model of the policy,** call by call. Besides what's proved, that checks which reason a refusal gives, and that no release is blocked by more than one critical section.
-- **The simulator is compared with a model that visits every tick.** That checks the order of events within a tick, each run, the report's totals after each run, and where a fault stops it.
-- **Every report counts each release once,** as a run, as overdue or as refused, unless it's unfinished and its deadline hasn't passed. Drawn workloads carry on after every fault, and each report is compared with what became of each arrival. Another test takes a report after each run of a backlog of 100,000, which would be far too slow if a report visited every waiting release.
-- The report's text and times near the clock's limit have examples worked by hand. Random workloads that pass Baker's schedulability test miss no deadline.
+A job's spare is the least of all windows at least as long as its deadline, and its row shows the shortest window that has it. Its response bound is its deadline minus its spare.
 
-Nothing else checks the calls' times in the table above, or the numbers of words that a kernel takes. bench/main.stet times a start, with a reading of the clock, at about 35 ns for both 10 and 1,000 waiting jobs. For 100,000, whose tables outgrow the cache, it's 110 ns.
+To read the figures as values, use `analysis.jobs` or `analysis.job(id)`. There `blocker` names the hold that blocks. If a marked job's work blocks instead, `blocker` is none, `marked_blocker` names the job, and the table says `log, never preempted`. A tie goes to the job that was declared first, then to its whole work, and then to the resource that was declared first.
 
-## What's checked at run time
-A number that's out of its range, such as a negative size or time, a gap of 0 or a period of 0 in `Arrival.periodic`, panics at the call. So does an undeclared id that's given to `free_units` or `Report.job`. Ids are only numbers, so use them with the declarations that they came from.
+## Limits
+### Limits of the kernel
+- A new frame holds whatever earlier jobs left there, as on a real stack.
+- In a simulation, a refused action keeps whatever the job wrote to its frame. The job finds those bytes when it's asked for that step again.
+- Ids are only numbers, so use them with the declarations that they came from. An undeclared id panics in `free_units` or `Report.job`.
+- A number that's out of its range panics at the call. Examples are a negative size or time, a gap of 0, and a period of 0 in `Arrival.periodic`.
+- A kernel takes its memory when it's made, and the program stops if the machine doesn't have that much. It takes the stack, about 36 words for each job, 4 more if it's marked, and 6 for each need. It also takes 2 for each pair of a job and a resource, or 3 if the job has timing.
+- It only asks for more if there are more waiting releases than jobs, or more locks in force than needs of a unit or more. A need of several units counts once, so locking them one at a time can allocate. A copy of a kernel doesn't get that spare room, and grows as it's used.
+- Declaring a marked job visits each unmarked deadline, and declaring an unmarked job visits each marked one. With half of them marked, 1,000 jobs take under 1 ms to declare, and 100,000 take 3 to 4 s.
+
+### Limits of the check
+The check is cautious. A hold that it names might never really block, and a set that may be late might never be. It also assumes that only `advance` takes ticks, so on real hardware, count the kernel's own time in each job's work and holds.
+
+It's undecided in three cases.
+- There are more than 1,000 jobs, whatever their load.
+- The busy period is longer than `max_ticks`. That's the time that it takes to catch up, if all jobs are released at once and then as often as they may be.
+- It would take more than `max_steps`, which is 2.1 billion unless you pass another number to `Analysis.of`. Each try looks at one window or two, and takes a step for each job, and at least 100.
+
+In practice it only runs out of steps at a load at or very near 1, with gaps that seldom line up. The more jobs there are, the sooner that comes: 1,000 jobs can be undecided at 99.99%, and two at 100%. In an optimized build, giving up takes about 10 s for 100 jobs or more, and less for fewer.
+
+`max_steps` doesn't limit the time that goes on resources. Checking 1,000 jobs that each need 1,000 resources takes 15 to 22 s, however low you set it.
+
+The default is enough for these two kinds of set.
+- There are 100 jobs, with gaps and deadlines from 1,000 to 1,000,000 and a load of up to 99%. Their busy period is under 10^8 ticks, so it has under 10 million releases, and the windows have as many deadlines. Each try passes at least one of those, and 21 million tries are allowed. The slowest of 300 drawn sets takes about 1 ms.
+- There are up to 1,000 fast and slow jobs, with gaps from 10 to 10^12, deadlines from a tenth of the gap to all of it, and a load of up to 90%. Drawn sets of 100 jobs take a few milliseconds, and those of 1,000 about 0.1 s. That's measured, and not proved.
+
+## Working on the package
+Run `stet prove` for the proofs, and `stet test --scripts` for the tests. NOTES.md has the rules that must always hold.
+
+| Where | What's there |
+|-|-|
+| core/, simulation/, analysis/ | The kernel, the simulator and the check, with each module's claims in it and its tests beside it |
+| proved.stet | The claims that are about many calls |
+| test/ | The tests of the whole package, and the three scripts |
+| test/helpers/ | The slow model of the policy, the drawn systems and the shared fixtures |
+| test_programs/ | The programs that the scripts build and run |
+| bench/main.stet | A benchmark of starts and simulated runs, to build with `stet build` |
