@@ -230,7 +230,7 @@ It's undecided in three cases.
 
 In practice it only runs out of steps at a load at or very near 1, with gaps that seldom line up. The more jobs there are, the sooner that comes: 1,000 jobs can be undecided at 99.99%, and two at 100%. In an optimized build, giving up takes about 10 s for 100 jobs or more, and less for fewer.
 
-`max_steps` doesn't limit the time that goes on resources. Checking 1,000 jobs that each need 1,000 resources takes 15 to 22 s, however low you set it.
+`max_steps` doesn't limit the time that goes on resources. Checking 1,000 jobs that each need 1,000 resources takes 15 to 22 s, even with `max_steps` at 5,000.
 
 The default is enough for these two kinds of set.
 - There are 100 jobs, with gaps and deadlines from 1,000 to 1,000,000 and a load of up to 99%. Their busy period is under 10^8 ticks, so it has under 10 million releases, and the windows have as many deadlines. Each try passes at least one of those, and 21 million tries are allowed. The slowest of 300 drawn sets takes about 1 ms.
