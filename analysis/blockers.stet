@@ -32,13 +32,14 @@ pub fn list_blockages(declared: Declarations) -> List<Blockage> {
       invariant every blockage in blockages { blocks_its_range(blockage, declared) }
       invariant every done in 0..j + 1 { is_marked_work_listed(blockages, declared.jobs[done]) }
 
-      // The earlier jobs' holds are listed, and so are this one's so far.
+      // The earlier jobs' holds are listed.
       invariant every done in 0..j {
         every other in 0..declared.resources.size {
           is_hold_listed(blockages, declared, declared.jobs[done], ResourceId(other))
         }
       }
 
+      // So are this one's, so far.
       invariant every done in 0..r {
         is_hold_listed(blockages, declared, holder, ResourceId(done))
       }

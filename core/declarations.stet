@@ -147,9 +147,7 @@ fn add_to_ceilings(edit resources: [Resource], needs: [Need], deadline: Ticks) {
   proved require every need in needs { 0 <= Int(need.resource) < resources.size }
   claim has_ceilings_with(resources, old resources, needs, deadline)
 
-  for i, need in needs {
-    invariant has_ceilings_with(resources, old resources, needs[..i], deadline)
-
+  for need in needs {
     resources[Int(need.resource)].ceilings.add_need(need.units, deadline)
   }
 }

@@ -281,6 +281,8 @@ pub fn Kernel.overrun(self, ticks: Ticks) -> Refusal? {
   }
 
   top = try @stack.top()
+
+  // This is why only the newest lock has to be looked at.
   proof run_limit_is_the_least(@locks, @declared, top.request.job)
   job = @declared.jobs[Int(top.request.job)]
   if not job.has_timing() { return none }
